@@ -1,0 +1,81 @@
+// The row of gardens, the six cats who live along it, and where each of them likes to go.
+import ./clock { Hour }
+
+// In order along the row. A garden also stands for the house that it belongs to.
+pub table Garden | title: Str {
+  heap           | "compost heap"
+  birds          | "bird table"
+  shed           | "sunny shed"
+  pond           | "pond"
+  mint           | "catmint"
+  grass          | "long grass"
+}
+
+pub fn Garden.number(self) -> Int { Int(self) + 1 }
+
+pub fn Garden.distance_to(self, other: Garden) -> Size { (Int(self) - Int(other)).abs() }
+
+// Whether a walk between two gardens takes in this one. That includes both ends.
+pub fn Garden.is_between(self, one_end: Garden, other_end: Garden) -> Bool {
+  min(Int(one_end), Int(other_end)) <= Int(self) <= max(Int(one_end), Int(other_end))
+}
+
+// The garden next door, in the direction of `target`.
+pub fn Garden.toward(self, target: Garden) -> Garden {
+  Garden.all[Int(self) + (Int(target) - Int(self)).sign()]
+}
+
+// `dawdle` is how many minutes past the hour the cat sets out.
+pub table Cat | title: Str | home: Garden | dawdle: Size {
+  admiral     | "Admiral"  | :heap        | 0
+  biscuit     | "Biscuit"  | :birds       | 9
+  clem        | "Clem"     | :shed        | 6
+  duchess     | "Duchess"  | :pond        | 4
+  eric        | "Eric"     | :mint        | 1
+  fig         | "Fig"      | :grass       | 7
+}
+
+pub const your_cat = Cat.clem
+
+// `earliest` and `latest` are the hours between which a household will serve it.
+pub table Meal | earliest: Hour | latest: Hour {
+  breakfast    | 5              | 10
+  supper       | 15             | 19
+}
+
+// Every cat goes out three times a day.
+pub table Outing | title: Str       | follows: Meal? {
+  night          | "night prowl"    | none
+  morning        | "morning patrol" | :breakfast
+  evening        | "evening stroll" | :supper
+}
+
+// The garden that a cat visits on each outing. It changes when it goes, but never where.
+pub fn Cat.haunt(self, outing: Outing) -> Garden { haunts(self)[Int(outing)] }
+
+table haunts(cat: Cat) -> [Garden; 3] {
+  :admiral => [:heap, :shed, :pond]
+  :biscuit => [:heap, :birds, :shed]
+  :clem    => [:pond, :birds, :mint]
+  :duchess => [:grass, :shed, :mint]
+  :eric    => [:pond, :birds, :grass]
+  :fig     => [:grass, :pond, :mint]
+}
+
+// When a cat has always had its breakfast and its supper, until the player moves them.
+pub table usual_mealtimes(cat: Cat) -> [Hour; 2] {
+  :admiral => [7, 17]
+  :biscuit => [7, 17]
+  :clem    => [7, 18]
+  :duchess => [8, 18]
+  :eric    => [7, 17]
+  :fig     => [8, 18]
+}
+
+expect Garden.birds.toward(:grass) == :shed and Garden.birds.toward(:heap) == :heap
+expect Garden.all.filter(garden => garden.is_between(:pond, :birds)) == [:birds, :shed, :pond]
+
+test "each cat has a house of its own, in the order of their initials" {
+  expect Cat.all.map(cat => cat.home) == Garden.all
+  expect Cat.all.map(cat => cat.title[..1]).join("") == "ABCDEF"
+}

@@ -1,0 +1,55 @@
+// Lets time pass until it's this time on this day.
+fn Street.run_until(edit self, day: Size, hour: Hour, minute: Size = 0) {
+  while @now < (day - 1) * clock.minutes_per_day + hour * 60 + minute { @tick() }
+}
+
+// A street in which only these cats can get out, at any hour.
+fn street_of(cats: [Cat]) -> Street {
+  var street = Street.new()
+  for cat in Cat.all { street.locked_hours[Int(cat)] = [not cats.has(cat); 24] }
+  street
+}
+
+// The places that a cat goes through from now until this hour of the same day.
+fn Street.trail(edit self, cat: Cat, until: Hour) -> List<Place> {
+  var trail: List<Place> = [@place(cat)]
+  while hour_of(@now) < until {
+    @tick()
+    trail.push(@place(cat))
+  }
+
+  trail.dedup()
+  trail
+}
+
+test "a cat walks to its haunt through the gardens between, and is home when the outing ends" {
+  var street = street_of([:admiral])
+  street.run_until(1, 8)
+  expect street.trail(:admiral, until: 10) == [
+    :indoors,
+    :garden(:heap),
+    :garden(:birds),
+    :garden(:shed),
+    :garden(:birds),
+    :garden(:heap),
+    :indoors,
+  ]
+}
+
+test "a cat that's locked in waits at the flap, and goes when it opens" {
+  var street = street_of([:admiral])
+  street.toggle_flap(:admiral, 8)
+  street.run_until(1, 8, 59)
+  expect street.place(:admiral) == :indoors and street.activities[0].is_at_flap
+  street.tick()
+  expect street.place(:admiral) == :garden(:heap)
+}
+
+test "a cat that's locked out waits in its own garden" {
+  var street = street_of([:admiral])
+  for hour in 9..12 { street.toggle_flap(:admiral, hour) }
+  street.run_until(1, 11, 59)
+  expect street.place(:admiral) == :garden(:heap) and street.activities[0].is_at_flap
+  street.tick()
+  expect street.place(:admiral) == :indoors
+}
