@@ -37,6 +37,8 @@ pub table Cat | title: Str | home: Garden | dawdle: Size {
 
 pub const your_cat = Cat.clem
 
+pub fn Cat.initial(self) -> Text { @title[..1] }
+
 // `earliest` and `latest` are the hours between which a household will serve it.
 pub table Meal | earliest: Hour | latest: Hour {
   breakfast    | 5              | 10
@@ -77,5 +79,5 @@ expect Garden.all.filter(garden => garden.is_between(:pond, :birds)) == [:birds,
 
 test "each cat has a house of its own, in the order of their initials" {
   expect Cat.all.map(cat => cat.home) == Garden.all
-  expect Cat.all.map(cat => cat.title[..1]).join("") == "ABCDEF"
+  expect Cat.all.map(cat => cat.initial()).join("") == "ABCDEF"
 }

@@ -1,0 +1,81 @@
+// Draws the row of gardens from above, with the back fence at the top and the houses below.
+import extra/tui { Frame, Style }
+import ./cast { Cat, Garden, your_cat }
+import ./clock { hour_of }
+import ./palette
+import ./street { Street }
+
+pub const height = 7
+
+// A plot's width includes the fence on its left.
+const plot_width = 13
+const lawn_rows = 3
+const wall_row = 4
+const room_row = 5
+const name_row = 6
+
+const fence_style = Style { color: :numbered(137) }
+
+table scenery(garden: Garden) -> ([Str; 2], u8) {
+  :heap  => ([" .%. ", "%%%%%"], 94)
+  :birds => ([`v/^\ `, "  |  "], 109)
+  :shed  => ([`/^^^\`, "|_#_|"], 179)
+  :pond  => ([".~~~.", "`~~~'"], 74)
+  :mint  => (["* * *", `\|*|/`], 140)
+  :grass => ([`,\|/,`, `\|||/`], 70)
+}
+
+pub fn draw(edit frame: Frame, street: Street, selected: Cat) {
+  for cat in Cat.all {
+    draw_garden(edit frame, cat.home)
+    draw_house(edit frame, street, cat, is_selected: cat == selected)
+  }
+
+  for garden in Garden.all { draw_visitors(edit frame, street, garden) }
+}
+
+// The first column inside a plot.
+fn left_of(garden: Garden) -> Int { Int(garden) * plot_width + 1 }
+
+fn draw_garden(edit frame: Frame, garden: Garden) {
+  left = left_of(garden)
+  frame.put(left - 1, 0, "+" + "-".repeat(plot_width - 1) + "+", fence_style)
+  for row in 1..=lawn_rows {
+    for column in [left - 1, left + plot_width - 1] { frame.put(column, row, "¦", fence_style) }
+  }
+
+  (lines, color) = scenery(garden)
+  for row, line in lines {
+    frame.put(left + 7, row + 1, line, Style { color: :numbered(color) })
+  }
+}
+
+fn draw_house(edit frame: Frame, street: Street, cat: Cat, is_selected: Bool) {
+  left = left_of(cat.home)
+  frame.put(left - 1, wall_row, "▄".repeat(plot_width + 1), Style { color: :numbered(131) })
+  if street.is_locked(cat, hour_of(street.now)) {
+    frame.put(left + 1, wall_row, "[x]", palette.bad)
+  } else {
+    frame.put(left + 1, wall_row, "[ ]", palette.good)
+  }
+
+  if street.place(cat) is :indoors {
+    frame.put(left, room_row, sprite(street, cat), palette.for_cat(cat))
+  }
+
+  name = "{cat.home.number()} {cat.title}{if cat == your_cat { " (you)" } else { "" }}"
+  frame.put(left, name_row, name, Style { ..palette.for_cat(cat), reverse: is_selected })
+}
+
+// Cats stand one behind another, nearest the house first.
+fn draw_visitors(edit frame: Frame, street: Street, garden: Garden) {
+  for index, cat in Cat.all.filter(cat => street.place(cat) == :garden(garden)) {
+    column = left_of(garden) + index / lawn_rows * plot_width / 2
+    frame.put(column, lawn_rows - index % lawn_rows, sprite(street, cat), palette.for_cat(cat))
+  }
+}
+
+fn sprite(street: Street, cat: Cat) -> Text {
+  if street.activities[Int(cat)].is_at_flap { return "=^{cat.initial()}^= mew" }
+  if street.place(cat) is :indoors { "=-{cat.initial()}-= z" } else { "=^{cat.initial()}^=" }
+}
