@@ -1,7 +1,10 @@
 // The street, a minute at a time.
 import arrays
-import ./cast { Cat, Garden, Outing }
+import ./cast { Cat, Garden, Meal, Outing }
 import ./clock { Hour, Minute, hour_of, minutes_per_hour }
+import ./diary { Entry, Event }
+import ./house { House }
+import ./mind { Mind }
 import ./round { Round }
 
 // How long a cat takes to cross a garden, and how long it sits at a flap before it uses it.
@@ -20,10 +23,11 @@ pub data Activity {
 // Each array has an item for each cat, or for each cat's house.
 pub type Street {
   pub readonly now: Minute = 0,
-  pub readonly locked_hours: [[Bool; 24]; 6],
+  pub readonly houses: [House; 6],
   pub readonly places: [Place; 6] = [:indoors; 6],
   pub readonly activities: [Activity; 6] = [Activity {}; 6],
-  rounds: [Round; 6],
+  pub readonly diary: List<Entry> = [],
+  minds: [Mind; 6],
 }
   claim every method { passes_no_locked_flap(old self, self) }
 
@@ -38,35 +42,55 @@ spec fn passes_no_locked_flap(before: Street, after: Street) -> Bool {
 
 pub fn Street.new() -> Street {
   Street {
-    locked_hours: arrays.map(Cat.all, cat => usual_locked_hours(cat)),
-    rounds: arrays.map(Cat.all, cat => Round.first(cat)),
+    houses: arrays.map(Cat.all, cat => House.new(cat)),
+    minds: arrays.map(Cat.all, cat => Mind.new(cat)),
   }
-}
-
-// You and one neighbour lock up for the night, whatever your cats think of that.
-fn usual_locked_hours(cat: Cat) -> [Bool; 24] {
-  var hours = [false; 24]
-  if cat is :clem | :duchess {
-    for hour in 0..24 { hours[hour] = hour < 6 or hour >= 22 }
-  }
-
-  hours
 }
 
 pub fn Street.place(self, cat: Cat) -> Place { @places[Int(cat)] }
 
-pub fn Street.round(self, cat: Cat) -> Round { @rounds[Int(cat)] }
+pub fn Street.round(self, cat: Cat) -> Round { @minds[Int(cat)].round }
 
-pub fn Street.is_locked(self, cat: Cat, hour: Hour) -> Bool { @locked_hours[Int(cat)][hour] }
+pub fn Street.is_locked(self, cat: Cat, hour: Hour) -> Bool { @houses[Int(cat)].locked_hours[hour] }
 
-pub fn Street.toggle_flap(edit self, cat: Cat, hour: Hour) {
-  @locked_hours[Int(cat)][hour] = not @is_locked(cat, hour)
+pub fn Street.toggle_flap(edit self, cat: Cat, hour: Hour) { @houses[Int(cat)].toggle_flap(hour) }
+
+// Returns false if the household won't serve that meal at that hour.
+pub fn Street.move_meal(edit self, cat: Cat, meal: Meal, hour: Hour) -> Bool {
+  @houses[Int(cat)].move_meal(meal, hour)
 }
 
 // Lets one minute pass.
 pub fn Street.tick(edit self) {
   @now += 1
+  if clock.minute_of_day(@now) == 0 {
+    for cat in Cat.all { @start_day(cat) }
+  }
+
   for cat in Cat.all { @walk(cat) }
+  for cat in Cat.all { @feed(cat) }
+}
+
+fn Street.write(edit self, event: Event) { @diary.push(Entry { at: @now, event }) }
+
+fn Street.start_day(edit self, cat: Cat) {
+  @houses[Int(cat)].start_day()
+  for shift in @minds[Int(cat)].sleep_on_it() { @write(:shifted(cat, shift)) }
+}
+
+// Food stays in the bowl until it's eaten, the next meal is served or the day ends.
+fn Street.feed(edit self, cat: Cat) {
+  for meal in Meal.all {
+    if @houses[Int(cat)].serve(meal, hour_of(@now)) is some(uneaten) {
+      @write(:went_hungry(cat, uneaten.meal))
+    }
+  }
+
+  if @place(cat) is :indoors {
+    if @houses[Int(cat)].empty_bowl() is some(serving) { @minds[Int(cat)].notice(:meal(serving)) }
+  } else if clock.minute_of_day(@now) == clock.minutes_per_day - 1 {
+    if @houses[Int(cat)].empty_bowl() is some(uneaten) { @write(:went_hungry(cat, uneaten.meal)) }
+  }
 }
 
 // The outing that the cat's round has for this hour.

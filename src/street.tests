@@ -6,7 +6,12 @@ fn Street.run_until(edit self, day: Size, hour: Hour, minute: Size = 0) {
 // A street in which only these cats can get out, at any hour.
 fn street_of(cats: [Cat]) -> Street {
   var street = Street.new()
-  for cat in Cat.all { street.locked_hours[Int(cat)] = [not cats.has(cat); 24] }
+  for cat in Cat.all {
+    for hour in 0..24 {
+      if street.is_locked(cat, hour) == cats.has(cat) { street.toggle_flap(cat, hour) }
+    }
+  }
+
   street
 }
 
@@ -52,4 +57,31 @@ test "a cat that's locked out waits in its own garden" {
   expect street.place(:admiral) == :garden(:heap) and street.activities[0].is_at_flap
   street.tick()
   expect street.place(:admiral) == :indoors
+}
+
+// What the diary says about this cat.
+fn Street.news_of(self, cat: Cat) -> List<Text> {
+  @diary
+    .map(entry => "{clock.time_text(entry.at)} {entry.event.words()}")
+    .filter(line => line.contains(cat.title))
+}
+
+test "a cat finds out that a meal has moved by eating it, and changes its round that night" {
+  var street = street_of([:admiral])
+  expect street.move_meal(:admiral, :breakfast, 9)
+  street.run_until(1, 23, 59)
+  expect street.round(:admiral) == Round.first(:admiral)
+  street.tick()
+  expect street.round(:admiral).start(:morning) == 10
+  expect street.news_of(:admiral) == ["00:00 Admiral now expects breakfast at 09:00."]
+}
+
+test "a cat that's locked out all day goes hungry, and learns nothing about its meals" {
+  var street = street_of([:admiral])
+  for hour in 2..24 { street.toggle_flap(:admiral, hour) }
+  expect street.move_meal(:admiral, :breakfast, 9)
+  street.run_until(2, 1)
+  expect street.round(:admiral) == Round.first(:admiral)
+  expect street.news_of(:admiral)
+    == ["17:00 Admiral never got in for breakfast.", "23:59 Admiral never got in for supper."]
 }
