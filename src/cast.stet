@@ -25,14 +25,26 @@ pub fn Garden.toward(self, target: Garden) -> Garden {
   Garden.all[Int(self) + (Int(target) - Int(self)).sign()]
 }
 
-// `dawdle` is how many minutes past the hour the cat sets out.
-pub table Cat | title: Str | home: Garden | dawdle: Size {
-  admiral     | "Admiral"  | :heap        | 0
-  biscuit     | "Biscuit"  | :birds       | 9
-  clem        | "Clem"     | :shed        | 6
-  duchess     | "Duchess"  | :pond        | 4
-  eric        | "Eric"     | :mint        | 1
-  fig         | "Fig"      | :grass       | 7
+// `dawdle` is how many minutes past the hour the cat sets out. It turns back from a bolder cat's
+// mark that's less than `caution` minutes old.
+pub table Cat | title: Str | home: Garden | dawdle: Size | nerve: Int | caution: Size {
+  admiral     | "Admiral"  | :heap        | 0            | 60         | 10
+  biscuit     | "Biscuit"  | :birds       | 9            | 30         | 15
+  clem        | "Clem"     | :shed        | 6            | 20         | 45
+  duchess     | "Duchess"  | :pond        | 4            | 50         | 20
+  eric        | "Eric"     | :mint        | 1            | 40         | 10
+  fig         | "Fig"      | :grass       | 7            | 10         | 30
+}
+
+// This is never the gap between two cats' nerve, so one of any two always gives way.
+const home_advantage = 25
+
+fn Cat.nerve_in(self, garden: Garden) -> Int {
+  @nerve + if garden == @home { home_advantage } else { 0 }
+}
+
+pub fn Cat.gives_way_to(self, rival: Cat, garden: Garden) -> Bool {
+  @nerve_in(garden) < rival.nerve_in(garden)
 }
 
 pub const your_cat = Cat.clem
@@ -81,3 +93,12 @@ test "each cat has a house of its own, in the order of their initials" {
   expect Cat.all.map(cat => cat.home) == Garden.all
   expect Cat.all.map(cat => cat.initial()).join("") == "ABCDEF"
 }
+
+test "of two cats in a garden, exactly one gives way" {
+  (one, other, garden) = (each(Cat.all), each(Cat.all), each(Garden.all))
+  if one != other {
+    expect one.gives_way_to(other, garden) != other.gives_way_to(one, garden)
+  }
+}
+
+expect Cat.clem.gives_way_to(:eric, :pond) and Cat.eric.gives_way_to(:clem, :shed)

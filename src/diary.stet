@@ -1,14 +1,22 @@
 // The street's diary, and the words that it's written in.
-import ./cast { Cat, Meal }
+import ./cast { Cat, Garden, Meal }
 import ./clock { Minute, hour_text }
 import ./mind { Shift }
 
-pub type Event = went_hungry(Cat, Meal) | shifted(Cat, Shift)
+pub type Event =
+  | standoff(winner: Cat, loser: Cat, Garden)
+  | turned_back(Cat, rival: Cat, Garden)
+  | went_hungry(Cat, Meal)
+  | shifted(Cat, Shift)
 
 pub data Entry { at: Minute, event: Event }
 
 pub fn Event.words(self) -> Text {
   match self {
+    :standoff(winner, loser, garden) =>
+      "Standoff by the {garden.title}: {winner.title} sees off {loser.title}."
+    :turned_back(cat, rival, garden) =>
+      "{cat.title} smells {rival.title} by the {garden.title}, and turns back."
     :went_hungry(cat, meal) => "{cat.title} never got in for {meal.name}."
     :shifted(cat, :mealtime(serving)) =>
       "{cat.title} now expects {serving.meal.name} at {hour_text(serving.hour)}."

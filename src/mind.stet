@@ -1,13 +1,25 @@
 // What a cat remembers, and how that changes its round. A mind can't see the street. All that it
 // has to go on is what it's been given by `notice`.
-import ./cast { Cat, Meal }
-import ./clock { Hour }
+import ./cast { Cat, Garden, Meal }
+import ./clock { Hour, Minute }
 import ./round { Round }
 
 // A meal that's put in the bowl. A cat that finds it later can tell how long it has stood.
 pub data Serving { meal: Meal, hour: Hour }
 
-pub type Experience = meal(Serving)
+pub type Contact = scent | meeting
+
+// A cat met another in a garden, or read its mark there.
+pub data Encounter {
+  contact: Contact,
+  at: Minute,
+  garden: Garden,
+  rival: Cat,
+  rival_at: Minute,  // When the rival was there, which a cat can tell from how a mark has faded.
+  backed_off: Bool,
+}
+
+pub type Experience = meal(Serving) | encounter(Encounter)
 
 // A change to a round, with the experience that caused it.
 pub type Shift = mealtime(Serving)
@@ -33,8 +45,7 @@ pub fn Mind.sleep_on_it(edit self) -> List<Shift> {
 
   var shifts = List<Shift>()
   for experience in @today {
-    :meal(serving) = experience
-    if @round.mealtime(serving.meal) != serving.hour {
+    if experience is :meal(serving) and @round.mealtime(serving.meal) != serving.hour {
       @round.mealtimes[Int(serving.meal)] = serving.hour
       shifts.push(:mealtime(serving))
     }

@@ -3,6 +3,7 @@ import extra/tui { Frame, Style }
 import ./cast { Cat, Garden, your_cat }
 import ./clock { hour_of }
 import ./palette
+import ./scent
 import ./street { Street }
 
 pub const height = 7
@@ -27,6 +28,7 @@ table scenery(garden: Garden) -> ([Str; 2], u8) {
 
 pub fn draw(edit frame: Frame, street: Street, selected: Cat) {
   for cat in Cat.all {
+    draw_scent(edit frame, street, cat.home)
     draw_garden(edit frame, cat.home)
     draw_house(edit frame, street, cat, is_selected: cat == selected)
   }
@@ -36,6 +38,29 @@ pub fn draw(edit frame: Frame, street: Street, selected: Cat) {
 
 // The first column inside a plot.
 fn left_of(garden: Garden) -> Int { Int(garden) * plot_width + 1 }
+
+// Each cat has its own spots on the lawn, as a column and a row.
+table scent_spots(cat: Cat) -> [(Int, Int); 4] {
+  :admiral => [(0, 1), (4, 2), (8, 3), (2, 3)]
+  :biscuit => [(3, 1), (0, 2), (5, 3), (10, 3)]
+  :clem    => [(6, 2), (1, 1), (3, 3), (7, 3)]
+  :duchess => [(5, 1), (2, 2), (11, 3), (0, 3)]
+  :eric    => [(1, 2), (9, 3), (4, 1), (4, 3)]
+  :fig     => [(3, 2), (6, 1), (6, 3), (1, 3)]
+}
+
+// A mark's spots shrink and go out one by one as it fades.
+fn draw_scent(edit frame: Frame, street: Street, garden: Garden) {
+  for cat in Cat.all {
+    spots = scent_spots(cat)
+    strength = street.marks.strength(garden, cat, street.now)
+    count = (strength * spots.size).ceil_div(scent.full_strength)
+    glyph = if count == spots.size { "•" } else { "·" }
+    for (column, row) in spots[..count] {
+      frame.put(left_of(garden) + column, row, glyph, Style { color: palette.coat(cat) })
+    }
+  }
+}
 
 fn draw_garden(edit frame: Frame, garden: Garden) {
   left = left_of(garden)
@@ -76,6 +101,9 @@ fn draw_visitors(edit frame: Frame, street: Street, garden: Garden) {
 }
 
 fn sprite(street: Street, cat: Cat) -> Text {
-  if street.activities[Int(cat)].is_at_flap { return "=^{cat.initial()}^= mew" }
-  if street.place(cat) is :indoors { "=-{cat.initial()}-= z" } else { "=^{cat.initial()}^=" }
+  (activity, initial) = (street.activities[Int(cat)], cat.initial())
+  if street.now < activity.bristling_until { return "*^{initial}^* hss" }
+  if activity.is_at_flap { return "=^{initial}^= mew" }
+  if street.is_scared(cat) { return "=_{initial}_=!" }
+  if street.place(cat) is :indoors { "=-{initial}-= z" } else { "=^{initial}^=" }
 }

@@ -4,19 +4,27 @@ import ./cast { Cat, Garden, Meal, Outing }
 import ./clock { Hour, Minute, hour_of, minutes_per_hour }
 import ./diary { Entry, Event }
 import ./house { House }
-import ./mind { Mind }
+import ./mind { Encounter, Experience, Mind }
 import ./round { Round }
+import ./scent { Marks }
 
 // How long a cat takes to cross a garden, and how long it sits at a flap before it uses it.
 const minutes_per_garden = 5
 const minutes_at_flap = 3
+
+// How long two cats glare at each other, and how long a cat that backs off stays scared.
+const minutes_of_standoff = 8
+const minutes_scared = 30
 
 // A cat only ever goes into its own house.
 pub type Place = indoors | garden(Garden)
 
 // What a cat is in the middle of.
 pub data Activity {
+  arrived_at: Minute = 0,
   busy_until: Minute = 0,
+  bristling_until: Minute = 0,
+  last_scare: Encounter? = none,
   is_at_flap: Bool = false,  // It's waiting to go in or out.
 }
 
@@ -26,16 +34,54 @@ pub type Street {
   pub readonly houses: [House; 6],
   pub readonly places: [Place; 6] = [:indoors; 6],
   pub readonly activities: [Activity; 6] = [Activity {}; 6],
+  pub readonly marks: Marks = Marks.new(),
   pub readonly diary: List<Entry> = [],
   minds: [Mind; 6],
 }
   claim every method { passes_no_locked_flap(old self, self) }
+  claim every method { adds_only_true_entries(old self, self) }
+  claim every method { remembers_only_what_happened(old self, self) }
 
 // Any cat that has gone in or out did so at an hour when its flap was unlocked.
 spec fn passes_no_locked_flap(before: Street, after: Street) -> Bool {
   every cat: Cat {
     if (before.place(cat) is :indoors) != (after.place(cat) is :indoors) {
       not before.is_locked(cat, hour_of(after.now))
+    }
+  }
+}
+
+spec fn are_together(street: Street, one: Cat, other: Cat, garden: Garden) -> Bool {
+  one != other and street.place(one) == :garden(garden) and street.place(other) == :garden(garden)
+}
+
+// A standoff is dated this minute, and names two cats that are now in its garden.
+spec fn is_true(street: Street, entry: Entry) -> Bool {
+  if entry.event is :standoff(winner, loser, garden) {
+    entry.at == street.now and are_together(street, winner, loser, garden)
+  }
+}
+
+spec fn adds_only_true_entries(before: Street, after: Street) -> Bool {
+  every entry in after.diary { before.diary.has(entry) or is_true(after, entry) }
+}
+
+// Whether the cat is where it would have to be, this minute, to have this experience.
+spec fn is_witness(street: Street, cat: Cat, experience: Experience) -> Bool {
+  match experience {
+    :meal(_) => street.place(cat) is :indoors
+    :encounter(it) => it.at == street.now and match it.contact {
+      :meeting => are_together(street, cat, it.rival, it.garden)
+      :scent => street.place(cat) == :garden(it.garden)
+        and street.marks.read(it.garden, it.rival, street.now) == it.rival_at
+    }
+  }
+}
+
+spec fn remembers_only_what_happened(before: Street, after: Street) -> Bool {
+  every cat: Cat {
+    every experience in after.minds[Int(cat)].today {
+      before.minds[Int(cat)].today.has(experience) or is_witness(after, cat, experience)
     }
   }
 }
@@ -68,10 +114,24 @@ pub fn Street.tick(edit self) {
   }
 
   for cat in Cat.all { @walk(cat) }
-  for cat in Cat.all { @feed(cat) }
+
+  // Nobody moves after this point, so all that follows is about where the cats are this minute.
+  for cat in Cat.all { @mark(cat) }
+  for cat in Cat.all {
+    for rival in Cat.all { @confront(cat, rival) }
+  }
+
+  for cat in Cat.all {
+    for rival in Cat.all { @sniff(cat, rival) }
+    @feed(cat)
+  }
 }
 
-fn Street.write(edit self, event: Event) { @diary.push(Entry { at: @now, event }) }
+fn Street.write(edit self, event: Event) {
+  proved require is_true(self, Entry { at: @now, event })
+
+  @diary.push(Entry { at: @now, event })
+}
 
 fn Street.start_day(edit self, cat: Cat) {
   @houses[Int(cat)].start_day()
@@ -98,6 +158,7 @@ fn Street.outing(self, cat: Cat) -> Outing? { @round(cat).outing_at(hour_of(@now
 
 // The garden that the cat wants to be in, or none if it wants to be indoors.
 fn Street.goal(self, cat: Cat) -> Garden? {
+  if @is_scared(cat) { return none }
   outing = try @outing(cat)
   haunt = cat.haunt(outing)
   journey = (cat.home.distance_to(haunt) + 1) * minutes_per_garden + minutes_at_flap
@@ -135,6 +196,63 @@ fn Street.walk(edit self, cat: Cat) {
 
   if uses_flap and is_locked { return }
   activity.is_at_flap = false
-  if to != from { activity.busy_until = @now + minutes_per_garden }
+  if to == from { return }
+  activity.arrived_at = @now
+  activity.busy_until = @now + minutes_per_garden
   @places[Int(cat)] = to
+}
+
+// A scared cat runs for home, and stops for nobody.
+pub fn Street.is_scared(self, cat: Cat) -> Bool {
+  @activities[Int(cat)].last_scare is some(scare) and @now - scare.at < minutes_scared
+}
+
+fn Street.mark(edit self, cat: Cat) {
+  if @place(cat) is :garden(garden) { @marks.leave(garden, cat, @now) }
+}
+
+// Has a standoff if these cats are in one garden, and it's `cat` that would win it.
+fn Street.confront(edit self, cat: Cat, rival: Cat) {
+  :garden(garden) = @place(cat) else return
+  if @place(rival) != :garden(garden) or not rival.gives_way_to(cat, garden) { return }
+  if @is_scared(cat) or @is_scared(rival) { return }
+
+  @write(:standoff(cat, rival, garden))
+  @meet(cat, rival, garden, backed_off: false)
+  @meet(rival, cat, garden, backed_off: true)
+}
+
+fn Street.meet(edit self, cat: Cat, rival: Cat, garden: Garden, backed_off: Bool) {
+  proved require are_together(self, cat, rival, garden)
+
+  @encounter(cat, Encounter {
+    contact: :meeting,
+    at: @now,
+    garden,
+    rival,
+    rival_at: @now,
+    backed_off,
+  })
+
+  edit activity = @activities[Int(cat)]
+  activity.bristling_until = @now + minutes_of_standoff
+  activity.busy_until = activity.bristling_until
+}
+
+// A cat reads the marks in a garden as it arrives. None of them will stop it going home.
+fn Street.sniff(edit self, cat: Cat, rival: Cat) {
+  if rival == cat or @activities[Int(cat)].arrived_at != @now { return }
+  :garden(garden) = @place(cat) else return
+  rival_at = @marks.read(garden, rival, @now) else return
+  is_alarming = cat.gives_way_to(rival, garden) and @now - rival_at < cat.caution
+  backed_off = is_alarming and @goal(cat) is not none
+  if backed_off { @write(:turned_back(cat, rival, garden)) }
+  @encounter(cat, Encounter { contact: :scent, at: @now, garden, rival, rival_at, backed_off })
+}
+
+fn Street.encounter(edit self, cat: Cat, encounter: Encounter) {
+  proved require is_witness(self, cat, :encounter(encounter))
+
+  @minds[Int(cat)].notice(:encounter(encounter))
+  if encounter.backed_off { @activities[Int(cat)].last_scare = encounter }
 }

@@ -85,3 +85,28 @@ test "a cat that's locked out all day goes hungry, and learns nothing about its 
   expect street.news_of(:admiral)
     == ["17:00 Admiral never got in for breakfast.", "23:59 Admiral never got in for supper."]
 }
+
+test "two cats in one garden have a standoff, and the loser runs home and then tries again" {
+  var street = street_of([:admiral, :biscuit])
+  street.run_until(1, 1, 20)
+  expect street.news_of(:biscuit)
+    == ["01:17 Standoff by the compost heap: Admiral sees off Biscuit."]
+  expect street.is_scared(:biscuit) and not street.is_scared(:admiral)
+  expect street.trail(:biscuit, until: 2)
+    == [:garden(:heap), :garden(:birds), :indoors, :garden(:birds), :garden(:heap)]
+}
+
+test "a cat turns back from a bolder cat's fresh mark, but not from one that has faded" {
+  (breakfast, turns_back) = each((9, true), (10, false))
+  var street = street_of([:admiral, :clem])
+  expect street.move_meal(:clem, :breakfast, breakfast)
+  street.run_until(2, 10)
+  street.diary.clear()
+  street.run_until(2, 14)
+  expect street.news_of(:clem).has("10:09 Clem smells Admiral by the sunny shed, and turns back.")
+    == turns_back
+  expect street.news_of(:clem).is_empty() != turns_back
+  expect street.minds[Int(Cat.clem)].today.any(experience => {
+    experience is :encounter(scent) and scent.rival == :admiral and scent.contact == :scent
+  })
+}

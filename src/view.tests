@@ -52,3 +52,12 @@ test "a cat that's out is drawn in the garden, and one that's shut in asks at th
   expect screen.lines()[1..5].any(line => line.contains("=^F^=")) and not screen.contains("=-F-=")
   expect screen.contains("=^C^= mew")
 }
+
+test "a standoff is drawn, and its scent has faded by breakfast" {
+  var player = Player.new()
+  screen = player.wait(80)
+  expect screen.contains("*^A^* hss") and screen.contains("*^B^* hss") and screen.contains("•")
+  later = player.wait(4 * 60)
+  expect later.contains("·") and not later.contains("•")
+  expect not player.wait(100).contains("·")
+}
