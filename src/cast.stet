@@ -71,8 +71,8 @@ table haunts(cat: Cat) -> [Garden; 3] {
   :admiral => [:heap, :shed, :pond]
   :biscuit => [:heap, :birds, :shed]
   :clem    => [:pond, :birds, :mint]
-  :duchess => [:grass, :shed, :mint]
-  :eric    => [:pond, :birds, :grass]
+  :duchess => [:grass, :shed, :pond]
+  :eric    => [:mint, :birds, :grass]
   :fig     => [:grass, :pond, :mint]
 }
 

@@ -18,7 +18,7 @@ pub fn time_text(at: Minute) -> Text {
   "{hour_of(at).zero_pad(2)}:{(at % minutes_per_hour).zero_pad(2)}"
 }
 
-pub fn hour_text(hour: Hour) -> Text { "{hour.zero_pad(2)}:00" }
+pub fn hour_text(hour: Int) -> Text { "{hour.zero_pad(2)}:00" }
 
 expect day_of(1439) == 1 and time_text(1439) == "23:59"
 expect day_of(1440) == 2 and time_text(1440) == "00:00"

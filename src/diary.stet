@@ -20,5 +20,14 @@ pub fn Event.words(self) -> Text {
     :went_hungry(cat, meal) => "{cat.title} never got in for {meal.name}."
     :shifted(cat, :mealtime(serving)) =>
       "{cat.title} now expects {serving.meal.name} at {hour_text(serving.hour)}."
+    :shifted(cat, :outing(outing, to, because)) => {
+      cause = match because.contact {
+        :scent => "smelling"
+        :meeting => "meeting"
+      }
+
+      move = "{outing.title} to {hour_text(to)}"
+      "{cat.title} moves the {move} after {cause} {because.rival.title}."
+    }
   }
 }

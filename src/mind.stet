@@ -1,8 +1,8 @@
 // What a cat remembers, and how that changes its round. A mind can't see the street. All that it
 // has to go on is what it's been given by `notice`.
-import ./cast { Cat, Garden, Meal }
-import ./clock { Hour, Minute }
-import ./round { Round }
+import ./cast { Cat, Garden, Meal, Outing }
+import ./clock { Hour, Minute, hour_of }
+import ./round { Delay, Round }
 
 // A meal that's put in the bowl. A cat that finds it later can tell how long it has stood.
 pub data Serving { meal: Meal, hour: Hour }
@@ -22,20 +22,50 @@ pub data Encounter {
 pub type Experience = meal(Serving) | encounter(Encounter)
 
 // A change to a round, with the experience that caused it.
-pub type Shift = mealtime(Serving)
+pub type Shift = mealtime(Serving) | outing(Outing, start: Int, because: Encounter)
 
-pub type Mind { pub readonly round: Round, pub readonly today: List<Experience> = [] }
-  claim every method { is_explained(old @round, @round, old @today) }
+const days_remembered = 14
 
-// A mealtime has changed only to the hour of a meal that was eaten, and nothing else has changed.
-pub spec fn is_explained(before: Round, after: Round, experiences: [Experience]) -> Bool {
-  after.delays == before.delays and every meal: Meal {
-    after.mealtime(meal) == before.mealtime(meal)
-      or experiences.has(:meal(Serving { meal, hour: after.mealtime(meal) }))
-  }
+// A cat puts up with less trouble than this before it looks for another hour.
+const patience = 6
+
+// Only backing off is a reason to move, and the rest are hints about hours to avoid. If winners
+// moved too, two cats could follow each other from hour to hour.
+table trouble(contact: Contact, backed_off: Bool) -> Int {
+  :meeting | true  => 6
+  :scent   | true  => 4
+  :meeting | false => 2
+  :scent   | false => 1
 }
 
-pub fn Mind.new(cat: Cat) -> Mind { Mind { round: Round.first(cat) } }
+fn Encounter.trouble(self) -> Int { trouble(@contact, @backed_off) }
+
+pub type Mind {
+  cat: Cat,
+  pub readonly round: Round,
+  pub readonly today: List<Experience> = [],
+  recent_days: Deque<List<Encounter>> = Deque(),
+}
+  claim every method { is_explained(old @round, @round, old @today) }
+
+// A mealtime has changed only to the hour of a meal that was eaten. An outing has moved only if the
+// meal before it has, or if the cat met or smelled another while it was on that outing.
+pub spec fn is_explained(before: Round, after: Round, experiences: [Experience]) -> Bool {
+  (every meal: Meal {
+    after.mealtime(meal) == before.mealtime(meal)
+      or experiences.has(:meal(Serving { meal, hour: after.mealtime(meal) }))
+  })
+    and (every outing: Outing {
+      after.start(outing) == before.start(outing)
+        or (outing.follows is some(meal) and after.mealtime(meal) != before.mealtime(meal))
+        or any experience in experiences {
+          experience is :encounter(it)
+            and before.start(outing) <= hour_of(it.at) < before.end(outing)
+        }
+    })
+}
+
+pub fn Mind.new(cat: Cat) -> Mind { Mind { cat, round: Round.first(cat) } }
 
 pub fn Mind.notice(edit self, experience: Experience) { @today.push(experience) }
 
@@ -43,14 +73,76 @@ pub fn Mind.notice(edit self, experience: Experience) { @today.push(experience) 
 pub fn Mind.sleep_on_it(edit self) -> List<Shift> {
   claim @today.is_empty()
 
-  var shifts = List<Shift>()
-  for experience in @today {
-    if experience is :meal(serving) and @round.mealtime(serving.meal) != serving.hour {
-      @round.mealtimes[Int(serving.meal)] = serving.hour
+  @recent_days.push_back(@encounters_today())
+  if @recent_days.size > days_remembered { _ = @recent_days.pop_front() }
+
+  var shifts = List<Shift>(), round = @round
+  for outing in Outing.all {
+    if outing.follows is some(meal) and @surprising(meal) is some(serving) {
+      round.mealtimes[Int(meal)] = serving.hour
+      round.delays[Int(outing)] = 0
       shifts.push(:mealtime(serving))
+    } else if @worst_upset(outing) is some(upset) {
+      round.delays[Int(outing)] = @calmest_delay(outing)
+      start = round.start(outing)
+      if start != @round.start(outing) { shifts.push(:outing(outing, start, upset)) }
     }
   }
 
+  @round = round
   @today.clear()
   shifts
+}
+
+fn Mind.encounters_today(self) -> List<Encounter> {
+  @today.filter_map(experience => if experience is :encounter(it) { it } else { none })
+}
+
+// Today's meal, if the cat ate it and it wasn't served at the hour that the cat expected.
+fn Mind.surprising(self, meal: Meal) -> Serving? {
+  for experience in @today {
+    if experience is :meal(serving)
+        and serving.meal == meal
+        and serving.hour != @round.mealtime(meal) {
+      return serving
+    }
+  }
+
+  none
+}
+
+// The worst thing that happened on today's outing, if the cat backed off from anything.
+fn Mind.worst_upset(self, outing: Outing) -> Encounter? {
+  var worst: Encounter? = none
+  for experience in @today {
+    :encounter(it) = experience else continue
+    if not (it.backed_off and @round.includes(outing, hour_of(it.at))) { continue }
+    if it.trouble() > (worst?.trouble() else 0) { worst = it }
+  }
+
+  worst
+}
+
+// The delay whose worst memory is the mildest. Of equals, it's the one that changes least, so a cat
+// that has been beaten at every hour stays where it is.
+fn Mind.calmest_delay(self, outing: Outing) -> Delay {
+  current = @round.delays[Int(outing)]
+  if @daily_trouble(outing, current).sum() < patience { return current }
+  delays: [Delay; 3] = [0, 1, 2]
+  delays.min_by(delay => (@daily_trouble(outing, delay).max() else 0, (delay - current).abs()))
+    else panic("there are three delays")
+}
+
+// Each remembered day's worst trouble along an outing's route, in the hours that it would take with
+// this delay.
+fn Mind.daily_trouble(self, outing: Outing, delay: Delay) -> List<Int> {
+  var imagined = @round
+  imagined.delays[Int(outing)] = delay
+  @recent_days.map(day => {
+    in_the_way = day.filter(
+      it => it.garden.is_between(@cat.home, @cat.haunt(outing))
+        and imagined.includes(outing, hour_of(it.rival_at))
+    )
+    in_the_way.map(it => it.trouble()).max() else 0
+  })
 }

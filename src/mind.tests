@@ -14,3 +14,61 @@ test "a cat that nothing happens to keeps its round" {
   for _ in 0..30 { expect mind.sleep_on_it().is_empty() }
   expect mind.round == Round.first(cat)
 }
+
+// Clem's morning patrol starts at 08:00, and goes from the shed to the bird table.
+fn with_eric(contact: Contact, hour: Hour, backed_off: Bool, garden: Garden = :birds) -> Encounter {
+  at = hour * 60 + 20
+  Encounter { contact, at, garden, rival: :eric, rival_at: at, backed_off }
+}
+
+test "a cat that loses a standoff moves that outing clear of the hour, and no other" {
+  var mind = Mind.new(:clem)
+  lost = with_eric(:meeting, 8, backed_off: true)
+  mind.notice(:encounter(lost))
+  expect mind.sleep_on_it() == [:outing(:morning, 9, lost)]
+  expect mind.round == Round { ..Round.first(:clem), delays: [0, 1, 0] }
+}
+
+test "a fright from a scent takes two days to move a cat" {
+  var mind = Mind.new(:clem)
+  for day in 1..=2 {
+    mind.notice(:encounter(with_eric(:scent, 8, backed_off: true)))
+    expect mind.sleep_on_it().is_empty() == (day == 1)
+  }
+}
+
+test "a cat that wins its standoffs keeps its hour" {
+  var mind = Mind.new(:clem)
+  for _ in 0..30 {
+    mind.notice(:encounter(with_eric(:meeting, 8, backed_off: false)))
+    expect mind.sleep_on_it().is_empty()
+  }
+}
+
+test "marks that a cat walks past don't move it, but steer it when something else does" {
+  var mind = Mind.new(:clem)
+  for _ in 0..10 {
+    mind.notice(:encounter(with_eric(:scent, 9, backed_off: false)))
+  }
+
+  expect mind.sleep_on_it().is_empty()
+  mind.notice(:encounter(with_eric(:meeting, 8, backed_off: true)))
+  expect mind.sleep_on_it().size == 1 and mind.round.start(:morning) == 10
+}
+
+test "trouble that's off the route, or forgotten, doesn't steer a cat" {
+  (garden, quiet_days) = each((Garden.mint, 0), (Garden.birds, days_remembered))
+  var mind = Mind.new(:clem)
+  mind.notice(:encounter(with_eric(:meeting, 10, backed_off: true, garden)))
+  for _ in 0..quiet_days { expect mind.sleep_on_it().is_empty() }
+  mind.notice(:encounter(with_eric(:meeting, 8, backed_off: true)))
+  expect mind.sleep_on_it().size == 1 and mind.round.start(:morning) == 9
+}
+
+test "a new mealtime puts the outing straight after it" {
+  var mind = Mind.new(:clem)
+  mind.notice(:encounter(with_eric(:meeting, 8, backed_off: true)))
+  _ = mind.sleep_on_it()
+  mind.notice(:meal(Serving { meal: :breakfast, hour: 5 }))
+  expect mind.sleep_on_it().size == 1 and mind.round.start(:morning) == 6
+}

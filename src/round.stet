@@ -12,7 +12,7 @@ pub type Delay = Int where 0 <= it <= 2
 pub data Round { mealtimes: [Hour; 2], delays: [Delay; 3] }
 
 pub fn Round.first(cat: Cat) -> Round {
-  Round { mealtimes: cast.usual_mealtimes(cat), delays: [1, 0, 0] }
+  Round { mealtimes: cast.usual_mealtimes(cat), delays: [0; 3] }
 }
 
 pub fn Round.mealtime(self, meal: Meal) -> Hour { @mealtimes[Int(meal)] }
@@ -26,8 +26,12 @@ pub fn Round.start(self, outing: Outing) -> Int {
 // The hour by which the cat means to be home again.
 pub fn Round.end(self, outing: Outing) -> Int { @start(outing) + outing_hours }
 
+pub fn Round.includes(self, outing: Outing, hour: Hour) -> Bool {
+  @start(outing) <= hour < @end(outing)
+}
+
 pub fn Round.outing_at(self, hour: Hour) -> Outing? {
-  Outing.all.first_where(outing => @start(outing) <= hour < @end(outing))
+  Outing.all.first_where(outing => @includes(outing, hour))
 }
 
 test "an outing begins an hour after its meal, plus its delay, and lasts two hours" {

@@ -39,6 +39,7 @@ pub type Street {
   minds: [Mind; 6],
 }
   claim every method { passes_no_locked_flap(old self, self) }
+  claim every method { rounds_are_explained(old self, self) }
   claim every method { adds_only_true_entries(old self, self) }
   claim every method { remembers_only_what_happened(old self, self) }
 
@@ -48,6 +49,12 @@ spec fn passes_no_locked_flap(before: Street, after: Street) -> Bool {
     if (before.place(cat) is :indoors) != (after.place(cat) is :indoors) {
       not before.is_locked(cat, hour_of(after.now))
     }
+  }
+}
+
+spec fn rounds_are_explained(before: Street, after: Street) -> Bool {
+  every cat: Cat {
+    mind.is_explained(before.round(cat), after.round(cat), before.minds[Int(cat)].today)
   }
 }
 

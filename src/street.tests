@@ -78,7 +78,7 @@ test "a cat finds out that a meal has moved by eating it, and changes its round 
 
 test "a cat that's locked out all day goes hungry, and learns nothing about its meals" {
   var street = street_of([:admiral])
-  for hour in 2..24 { street.toggle_flap(:admiral, hour) }
+  for hour in 1..24 { street.toggle_flap(:admiral, hour) }
   expect street.move_meal(:admiral, :breakfast, 9)
   street.run_until(2, 1)
   expect street.round(:admiral) == Round.first(:admiral)
@@ -88,11 +88,11 @@ test "a cat that's locked out all day goes hungry, and learns nothing about its 
 
 test "two cats in one garden have a standoff, and the loser runs home and then tries again" {
   var street = street_of([:admiral, :biscuit])
-  street.run_until(1, 1, 20)
+  street.run_until(1, 0, 20)
   expect street.news_of(:biscuit)
-    == ["01:17 Standoff by the compost heap: Admiral sees off Biscuit."]
+    == ["00:17 Standoff by the compost heap: Admiral sees off Biscuit."]
   expect street.is_scared(:biscuit) and not street.is_scared(:admiral)
-  expect street.trail(:biscuit, until: 2)
+  expect street.trail(:biscuit, until: 1)
     == [:garden(:heap), :garden(:birds), :indoors, :garden(:birds), :garden(:heap)]
 }
 
@@ -109,4 +109,14 @@ test "a cat turns back from a bolder cat's fresh mark, but not from one that has
   expect street.minds[Int(Cat.clem)].today.any(experience => {
     experience is :encounter(scent) and scent.rival == :admiral and scent.contact == :scent
   })
+}
+
+test "two cats that want one garden learn to use it at different hours" {
+  var street = street_of([:admiral, :biscuit])
+  street.run_until(2, 0)
+  expect street.diary.any(entry => entry.event is :standoff(_, _, :heap))
+  street.run_until(10, 0)
+  street.diary.clear()
+  street.run_until(20, 0)
+  expect street.diary.all(entry => entry.event is not :standoff(_, _, _))
 }

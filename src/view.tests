@@ -48,14 +48,14 @@ test "time passes at the chosen speed, and not while it's paused" {
 
 test "a cat that's out is drawn in the garden, and one that's shut in asks at the flap" {
   var player = Player.new()
-  screen = player.wait(90)
+  screen = player.wait(30)
   expect screen.lines()[1..5].any(line => line.contains("=^F^=")) and not screen.contains("=-F-=")
   expect screen.contains("=^C^= mew")
 }
 
 test "a standoff is drawn, and its scent has faded by breakfast" {
   var player = Player.new()
-  screen = player.wait(80)
+  screen = player.wait(20)
   expect screen.contains("*^A^* hss") and screen.contains("*^B^* hss") and screen.contains("•")
   later = player.wait(4 * 60)
   expect later.contains("·") and not later.contains("•")
