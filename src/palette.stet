@@ -7,6 +7,7 @@ pub const faint = Style { dim: true }
 pub const strong = Style { bold: true }
 pub const chosen = Style { reverse: true }
 pub const bad = Style { color: :red, bold: true }
+pub const timber = Style { color: :yellow, bold: true }
 pub const good = Style { color: :green }
 
 // Each cat has a color, which is also the color of its scent.

@@ -33,7 +33,10 @@ pub fn draw(edit frame: Frame, street: Street, selected: Cat) {
     draw_house(edit frame, street, cat, is_selected: cat == selected)
   }
 
-  for garden in Garden.all { draw_visitors(edit frame, street, garden) }
+  for garden in Garden.all {
+    if street.has_walkway(garden) { draw_walkway(edit frame, street, garden) }
+    draw_visitors(edit frame, street, garden)
+  }
 }
 
 // The first column inside a plot.
@@ -90,6 +93,16 @@ fn draw_house(edit frame: Frame, street: Street, cat: Cat, is_selected: Bool) {
 
   name = "{cat.home.number()} {cat.title}{if cat == your_cat { " (you)" } else { "" }}"
   frame.put(left, name_row, name, Style { ..palette.for_cat(cat), reverse: is_selected })
+}
+
+fn draw_walkway(edit frame: Frame, street: Street, garden: Garden) {
+  planks = "╒" + "═".repeat(plot_width - 1) + "╕"
+  frame.put(left_of(garden) - 1, 0, planks, palette.timber)
+
+  // Cats on a walkway are drawn without whiskers, so that several fit.
+  for index, cat in Cat.all.filter(cat => street.place(cat) == :walkway(garden)) {
+    frame.put(left_of(garden) + 2 + index * 3, 0, "^{cat.initial()}^", palette.for_cat(cat))
+  }
 }
 
 // Cats stand one behind another, nearest the house first.

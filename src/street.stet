@@ -16,8 +16,14 @@ const minutes_at_flap = 3
 const minutes_of_standoff = 8
 const minutes_scared = 30
 
-// A cat only ever goes into its own house.
-pub type Place = indoors | garden(Garden)
+// There's only so much timber, but a walkway can be taken down and put up somewhere else.
+pub const max_walkways = 2
+
+// A cat only ever goes into its own house. One that's on a walkway is above a garden and not in it,
+// so it meets nobody, and neither leaves nor reads marks.
+pub type Place = indoors | garden(Garden) | walkway(Garden)
+
+pub type WalkwayProblem = leads_nowhere | no_timber | cat_on_it
 
 // What a cat is in the middle of.
 pub data Activity {
@@ -32,6 +38,7 @@ pub data Activity {
 pub type Street {
   pub readonly now: Minute = 0,
   pub readonly houses: [House; 6],
+  pub readonly walkways: [Bool; 6] = [false; 6],
   pub readonly places: [Place; 6] = [:indoors; 6],
   pub readonly activities: [Activity; 6] = [Activity {}; 6],
   pub readonly marks: Marks = Marks.new(),
@@ -113,6 +120,18 @@ pub fn Street.move_meal(edit self, cat: Cat, meal: Meal, hour: Hour) -> Bool {
   @houses[Int(cat)].move_meal(meal, hour)
 }
 
+pub fn Street.has_walkway(self, garden: Garden) -> Bool { @walkways[Int(garden)] }
+
+pub fn Street.spare_walkways(self) -> Int { max_walkways - @walkways.count(is_built => is_built) }
+
+// Builds a walkway along the top of a garden's back fence, or takes down the one that's there.
+pub fn Street.toggle_walkway(edit self, garden: Garden) {
+  if garden is :heap | :grass { fail WalkwayProblem.leads_nowhere }
+  if @places.has(:walkway(garden)) { fail WalkwayProblem.cat_on_it }
+  if not @has_walkway(garden) and @spare_walkways() == 0 { fail WalkwayProblem.no_timber }
+  @walkways[Int(garden)] = not @has_walkway(garden)
+}
+
 // Lets one minute pass.
 pub fn Street.tick(edit self) {
   @now += 1
@@ -177,19 +196,25 @@ fn Street.goal(self, cat: Cat) -> Garden? {
   if sets_out <= clock.minute_of_day(@now) < last_chance { haunt } else { none }
 }
 
-// Where a cat goes next on the way to its goal, if no flap stops it.
-fn next_place(from: Place, home: Garden, goal: Garden?) -> Place {
-  match from {
-    :indoors => if goal is none { :indoors } else { :garden(home) }
-    :garden(here) if here == home and goal is none => :indoors
-    :garden(here) => :garden(here.toward(goal else home))
+// Where a cat goes next on the way to its goal, if no flap stops it. It takes a walkway past any
+// garden that it's only crossing.
+fn Street.next_place(self, cat: Cat) -> Place {
+  goal = @goal(cat)
+  match @place(cat) {
+    :indoors => if goal is none { :indoors } else { :garden(cat.home) }
+    :garden(here) if here == cat.home and goal is none => :indoors
+    :garden(here) | :walkway(here) => {
+      target = goal else cat.home
+      next = here.toward(target)
+      if next != target and @has_walkway(next) { :walkway(next) } else { :garden(next) }
+    }
   }
 }
 
 // This is the only function that moves a cat.
 fn Street.walk(edit self, cat: Cat) {
   from = @place(cat)
-  to = next_place(from, cat.home, @goal(cat))
+  to = @next_place(cat)
   is_locked = @is_locked(cat, hour_of(@now))
   edit activity = @activities[Int(cat)]
   if @now < activity.busy_until { return }

@@ -120,3 +120,34 @@ test "two cats that want one garden learn to use it at different hours" {
   street.run_until(20, 0)
   expect street.diary.all(entry => entry.event is not :standoff(_, _, _))
 }
+
+test "a walkway takes a cat past a garden that it's crossing, but not past its haunt" {
+  var street = street_of([:admiral, :biscuit])
+  street.toggle_walkway(:birds)
+  street.toggle_walkway(:shed)
+  street.run_until(1, 8)
+  street.diary.clear()
+  expect street.trail(:admiral, until: 10) == [
+    :indoors,
+    :garden(:heap),
+    :walkway(:birds),
+    :garden(:shed),
+    :walkway(:birds),
+    :garden(:heap),
+    :indoors,
+  ]
+  expect street.diary.is_empty() and street.marks.read(:birds, :admiral, street.now) is none
+}
+
+test "there's timber for two walkways, which can be moved when no cat is on them" {
+  var street = street_of([:admiral])
+  expect street.toggle_walkway(each(:heap, :grass)) fails :leads_nowhere
+  street.toggle_walkway(:birds)
+  street.toggle_walkway(:pond)
+  expect street.toggle_walkway(:mint) fails :no_timber
+  street.run_until(1, 8, 10)
+  expect street.toggle_walkway(:birds) fails :cat_on_it
+  street.toggle_walkway(:pond)
+  street.toggle_walkway(:mint)
+  expect Garden.all.filter(garden => street.has_walkway(garden)) == [:birds, :mint]
+}
