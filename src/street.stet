@@ -16,6 +16,9 @@ const minutes_at_flap = 3
 const minutes_of_standoff = 8
 const minutes_scared = 30
 
+// An outing is missed unless the cat has this long in peace at its haunt.
+const minutes_to_enjoy = 15
+
 // There's only so much timber, but a walkway can be taken down and put up somewhere else.
 pub const max_walkways = 2
 
@@ -30,6 +33,7 @@ pub data Activity {
   arrived_at: Minute = 0,
   busy_until: Minute = 0,
   bristling_until: Minute = 0,
+  minutes_enjoyed: Size = 0,  // On this outing.
   last_scare: Encounter? = none,
   is_at_flap: Bool = false,  // It's waiting to go in or out.
 }
@@ -150,6 +154,7 @@ pub fn Street.tick(edit self) {
   for cat in Cat.all {
     for rival in Cat.all { @sniff(cat, rival) }
     @feed(cat)
+    @enjoy(cat)
   }
 }
 
@@ -232,6 +237,19 @@ fn Street.walk(edit self, cat: Cat) {
   activity.arrived_at = @now
   activity.busy_until = @now + minutes_per_garden
   @places[Int(cat)] = to
+}
+
+// Counts a cat's time at its haunt, and in the outing's last minute says if it had too little.
+fn Street.enjoy(edit self, cat: Cat) {
+  outing = @outing(cat) else return
+  if @goal(cat) is some(haunt) and @place(cat) == :garden(haunt) {
+    @activities[Int(cat)].minutes_enjoyed += 1
+  }
+
+  if clock.minute_of_day(@now) == @round(cat).end(outing) * minutes_per_hour - 1 {
+    enjoyed = replace(edit @activities[Int(cat)].minutes_enjoyed, 0)
+    if enjoyed < minutes_to_enjoy { @write(:missed_outing(cat, outing)) }
+  }
 }
 
 // A scared cat runs for home, and stops for nobody.

@@ -136,7 +136,8 @@ test "a walkway takes a cat past a garden that it's crossing, but not past its h
     :garden(:heap),
     :indoors,
   ]
-  expect street.diary.is_empty() and street.marks.read(:birds, :admiral, street.now) is none
+  expect street.news_of(:admiral).is_empty() and street.news_of(:biscuit).is_empty()
+  expect street.marks.read(:birds, :admiral, street.now) is none
 }
 
 test "there's timber for two walkways, which can be moved when no cat is on them" {
@@ -150,4 +151,12 @@ test "there's timber for two walkways, which can be moved when no cat is on them
   street.toggle_walkway(:pond)
   street.toggle_walkway(:mint)
   expect Garden.all.filter(garden => street.has_walkway(garden)) == [:birds, :mint]
+}
+
+test "a cat misses an outing if it's locked in for all of it, but not for half" {
+  var street = street_of([:admiral])
+  for hour in [8, 18, 19] { street.toggle_flap(:admiral, hour) }
+  street.run_until(2, 0)
+  expect street.news_of(:admiral)
+    == ["19:59 Admiral gets no time at the pond on the evening stroll."]
 }
