@@ -67,23 +67,25 @@ pub table Outing | title: Str       | follows: Meal? {
 // The garden that a cat visits on each outing. It changes when it goes, but never where.
 pub fn Cat.haunt(self, outing: Outing) -> Garden { haunts(self)[Int(outing)] }
 
+// These are balanced against the mealtimes below, so that the cats settle most of their quarrels by
+// themselves and need the player for the rest.
 table haunts(cat: Cat) -> [Garden; 3] {
-  :admiral => [:heap, :shed, :pond]
+  :admiral => [:heap, :birds, :shed]
   :biscuit => [:heap, :birds, :shed]
-  :clem    => [:pond, :birds, :mint]
+  :clem    => [:birds, :pond, :mint]
   :duchess => [:grass, :shed, :pond]
-  :eric    => [:mint, :birds, :grass]
-  :fig     => [:grass, :pond, :mint]
+  :eric    => [:pond, :shed, :mint]
+  :fig     => [:grass, :mint, :pond]
 }
 
 // When a cat has always had its breakfast and its supper, until the player moves them.
 pub table usual_mealtimes(cat: Cat) -> [Hour; 2] {
-  :admiral => [7, 17]
-  :biscuit => [7, 17]
+  :admiral => [8, 18]
+  :biscuit => [8, 17]
   :clem    => [7, 18]
-  :duchess => [8, 18]
+  :duchess => [7, 18]
   :eric    => [7, 17]
-  :fig     => [8, 18]
+  :fig     => [8, 17]
 }
 
 expect Garden.birds.toward(:grass) == :shed and Garden.birds.toward(:heap) == :heap

@@ -26,6 +26,10 @@ pub type Shift = mealtime(Serving) | outing(Outing, start: Int, because: Encount
 
 const days_remembered = 14
 
+// After this many days a memory counts for a point less. So a cat that's beaten every day will risk
+// an hour at which it was beaten a while ago, but one that only gets frights won't.
+const days_vivid = 4
+
 // A cat puts up with less trouble than this before it looks for another hour.
 const patience = 6
 
@@ -124,7 +128,7 @@ fn Mind.worst_upset(self, outing: Outing) -> Encounter? {
 }
 
 // The delay whose worst memory is the mildest. Of equals, it's the one that changes least, so a cat
-// that has been beaten at every hour stays where it is.
+// that has just been beaten at every hour stays where it is.
 fn Mind.calmest_delay(self, outing: Outing) -> Delay {
   current = @round.delays[Int(outing)]
   if @daily_trouble(outing, current).sum() < patience { return current }
@@ -136,13 +140,17 @@ fn Mind.calmest_delay(self, outing: Outing) -> Delay {
 // Each remembered day's worst trouble along an outing's route, in the hours that it would take with
 // this delay.
 fn Mind.daily_trouble(self, outing: Outing, delay: Delay) -> List<Int> {
-  var imagined = @round
+  var imagined = @round, troubles = List<Int>()
   imagined.delays[Int(outing)] = delay
-  @recent_days.map(day => {
-    in_the_way = day.filter(
-      it => it.garden.is_between(@cat.home, @cat.haunt(outing))
-        and imagined.includes(outing, hour_of(it.rival_at))
-    )
-    in_the_way.map(it => it.trouble()).max() else 0
-  })
+  for index, day in @recent_days {
+    in_the_way = day.filter(it => {
+      is_on_route = it.garden.is_between(@cat.home, @cat.haunt(outing))
+      is_on_route and imagined.includes(outing, hour_of(it.rival_at))
+    })
+
+    worst = in_the_way.map(it => it.trouble()).max() else continue
+    troubles.push(if index < @recent_days.size - days_vivid { worst - 1 } else { worst })
+  }
+
+  troubles
 }

@@ -2,10 +2,10 @@ test "a cat expects a meal when it last had it, and its next outing follows" {
   var mind = Mind.new(:admiral)
   late = Serving { meal: :breakfast, hour: 9 }
   mind.notice(:meal(late))
-  mind.notice(:meal(Serving { meal: :supper, hour: 17 }))
+  mind.notice(:meal(Serving { meal: :supper, hour: 18 }))
   expect mind.round == Round.first(:admiral)
   expect mind.sleep_on_it() == [:mealtime(late)]
-  expect mind.round.mealtimes == [9, 17] and mind.round.start(:morning) == 10
+  expect mind.round.mealtimes == [9, 18] and mind.round.start(:morning) == 10
 }
 
 test "a cat that nothing happens to keeps its round" {
@@ -15,8 +15,8 @@ test "a cat that nothing happens to keeps its round" {
   expect mind.round == Round.first(cat)
 }
 
-// Clem's morning patrol starts at 08:00, and goes from the shed to the bird table.
-fn with_eric(contact: Contact, hour: Hour, backed_off: Bool, garden: Garden = :birds) -> Encounter {
+// Clem's morning patrol starts at 08:00, and goes from the shed to the pond.
+fn with_eric(contact: Contact, hour: Hour, backed_off: Bool, garden: Garden = :pond) -> Encounter {
   at = hour * 60 + 20
   Encounter { contact, at, garden, rival: :eric, rival_at: at, backed_off }
 }
@@ -57,7 +57,7 @@ test "marks that a cat walks past don't move it, but steer it when something els
 }
 
 test "trouble that's off the route, or forgotten, doesn't steer a cat" {
-  (garden, quiet_days) = each((Garden.mint, 0), (Garden.birds, days_remembered))
+  (garden, quiet_days) = each((Garden.mint, 0), (Garden.pond, days_remembered))
   var mind = Mind.new(:clem)
   mind.notice(:encounter(with_eric(:meeting, 10, backed_off: true, garden)))
   for _ in 0..quiet_days { expect mind.sleep_on_it().is_empty() }
@@ -71,4 +71,19 @@ test "a new mealtime puts the outing straight after it" {
   _ = mind.sleep_on_it()
   mind.notice(:meal(Serving { meal: :breakfast, hour: 5 }))
   expect mind.sleep_on_it().size == 1 and mind.round.start(:morning) == 6
+}
+
+test "a cat that's beaten at every hour tries the old one again after a few days" {
+  var mind = Mind.new(:clem), starts = List<Int>()
+  for _ in 0..6 {
+    start = mind.round.start(:morning)
+    starts.push(start)
+    for hour in start..start + 2 {
+      mind.notice(:encounter(with_eric(:meeting, hour, backed_off: true)))
+    }
+
+    _ = mind.sleep_on_it()
+  }
+
+  expect starts == [8, 10, 10, 10, 10, 8]
 }

@@ -1,3 +1,5 @@
+import ./peace
+
 // Lets time pass until it's this time on this day.
 fn Street.run_until(edit self, day: Size, hour: Hour, minute: Size = 0) {
   while @now < (day - 1) * clock.minutes_per_day + hour * 60 + minute { @tick() }
@@ -29,8 +31,8 @@ fn Street.trail(edit self, cat: Cat, until: Hour) -> List<Place> {
 
 test "a cat walks to its haunt through the gardens between, and is home when the outing ends" {
   var street = street_of([:admiral])
-  street.run_until(1, 8)
-  expect street.trail(:admiral, until: 10) == [
+  street.run_until(1, 19)
+  expect street.trail(:admiral, until: 21) == [
     :indoors,
     :garden(:heap),
     :garden(:birds),
@@ -43,8 +45,8 @@ test "a cat walks to its haunt through the gardens between, and is home when the
 
 test "a cat that's locked in waits at the flap, and goes when it opens" {
   var street = street_of([:admiral])
-  street.toggle_flap(:admiral, 8)
-  street.run_until(1, 8, 59)
+  street.toggle_flap(:admiral, 9)
+  street.run_until(1, 9, 59)
   expect street.place(:admiral) == :indoors and street.activities[0].is_at_flap
   street.tick()
   expect street.place(:admiral) == :garden(:heap)
@@ -52,7 +54,7 @@ test "a cat that's locked in waits at the flap, and goes when it opens" {
 
 test "a cat that's locked out waits in its own garden" {
   var street = street_of([:admiral])
-  for hour in 9..12 { street.toggle_flap(:admiral, hour) }
+  for hour in 10..12 { street.toggle_flap(:admiral, hour) }
   street.run_until(1, 11, 59)
   expect street.place(:admiral) == :garden(:heap) and street.activities[0].is_at_flap
   street.tick()
@@ -83,7 +85,7 @@ test "a cat that's locked out all day goes hungry, and learns nothing about its 
   street.run_until(2, 1)
   expect street.round(:admiral) == Round.first(:admiral)
   expect street.news_of(:admiral)
-    == ["17:00 Admiral never got in for breakfast.", "23:59 Admiral never got in for supper."]
+    == ["18:00 Admiral never got in for breakfast.", "23:59 Admiral never got in for supper."]
 }
 
 test "two cats in one garden have a standoff, and the loser runs home and then tries again" {
@@ -97,15 +99,15 @@ test "two cats in one garden have a standoff, and the loser runs home and then t
 }
 
 test "a cat turns back from a bolder cat's fresh mark, but not from one that has faded" {
-  (breakfast, turns_back) = each((9, true), (10, false))
+  // Admiral sits by Clem's shed from 16:00 to 18:00, and she comes out an hour after her supper.
+  (supper, turns_back) = each((17, true), (18, false))
   var street = street_of([:admiral, :clem])
-  expect street.move_meal(:clem, :breakfast, breakfast)
-  street.run_until(2, 10)
+  expect street.move_meal(:admiral, :supper, 15) and street.move_meal(:clem, :supper, supper)
+  street.run_until(2, 15)
   street.diary.clear()
-  street.run_until(2, 14)
-  expect street.news_of(:clem).has("10:09 Clem smells Admiral by the sunny shed, and turns back.")
-    == turns_back
-  expect street.news_of(:clem).is_empty() != turns_back
+  street.run_until(2, 23)
+  fright = "18:09 Clem smells Admiral by the sunny shed, and turns back."
+  expect street.news_of(:clem) == if turns_back { [fright] } else { [] }
   expect street.minds[Int(Cat.clem)].today.any(experience => {
     experience is :encounter(scent) and scent.rival == :admiral and scent.contact == :scent
   })
@@ -113,6 +115,7 @@ test "a cat turns back from a bolder cat's fresh mark, but not from one that has
 
 test "two cats that want one garden learn to use it at different hours" {
   var street = street_of([:admiral, :biscuit])
+  expect street.move_meal(:biscuit, :supper, 18)  // Now all of their outings clash.
   street.run_until(2, 0)
   expect street.diary.any(entry => entry.event is :standoff(_, _, :heap))
   street.run_until(10, 0)
@@ -125,9 +128,15 @@ test "a walkway takes a cat past a garden that it's crossing, but not past its h
   var street = street_of([:admiral, :biscuit])
   street.toggle_walkway(:birds)
   street.toggle_walkway(:shed)
-  street.run_until(1, 8)
+
+  // Biscuit has an early stroll, and is then locked out in the garden that Admiral has to cross.
+  expect street.move_meal(:biscuit, :supper, 15)
+  street.run_until(2, 17)
+  for hour in 17..22 { street.toggle_flap(:biscuit, hour) }
+  street.run_until(2, 19)
+  expect street.place(:biscuit) == :garden(:birds)
   street.diary.clear()
-  expect street.trail(:admiral, until: 10) == [
+  expect street.trail(:admiral, until: 21) == [
     :indoors,
     :garden(:heap),
     :walkway(:birds),
@@ -146,7 +155,7 @@ test "there's timber for two walkways, which can be moved when no cat is on them
   street.toggle_walkway(:birds)
   street.toggle_walkway(:pond)
   expect street.toggle_walkway(:mint) fails :no_timber
-  street.run_until(1, 8, 10)
+  street.run_until(1, 19, 10)
   expect street.toggle_walkway(:birds) fails :cat_on_it
   street.toggle_walkway(:pond)
   street.toggle_walkway(:mint)
@@ -155,8 +164,43 @@ test "there's timber for two walkways, which can be moved when no cat is on them
 
 test "a cat misses an outing if it's locked in for all of it, but not for half" {
   var street = street_of([:admiral])
-  for hour in [8, 18, 19] { street.toggle_flap(:admiral, hour) }
+  for hour in [9, 19, 20] { street.toggle_flap(:admiral, hour) }
   street.run_until(2, 0)
   expect street.news_of(:admiral)
-    == ["19:59 Admiral gets no time at the pond on the evening stroll."]
+    == ["20:59 Admiral gets no time at the sunny shed on the evening stroll."]
+}
+
+// Runs whole days, and returns how many troubles each had.
+fn Street.troubles(edit self, days: Size) -> List<Int> {
+  var troubles = List<Int>()
+  for _ in 0..days {
+    day = clock.day_of(@now + 1)
+    @run_until(day, 23, 59)
+    troubles.push(peace.tally(@diary, day).troubles())
+  }
+
+  troubles
+}
+
+test "left alone, the cats settle most of their quarrels but never all of them" {
+  var street = Street.new()
+  troubles = street.troubles(40)
+  expect troubles[2..].all(count => 0 < count and count * 3 < troubles[0])
+}
+
+test "open flaps, staggered meals and two walkways bring a peace that lasts" {
+  var street = street_of(Cat.all)
+  street.toggle_walkway(:pond)
+  street.toggle_walkway(:mint)
+  for index, (breakfast, supper) in [(9, 18), (9, 15), (7, 19), (5, 18), (9, 15), (7, 16)] {
+    cat = Cat.all[index]
+    expect street.move_meal(cat, :breakfast, breakfast) and street.move_meal(cat, :supper, supper)
+  }
+
+  expect street.troubles(40)[5..].all(count => count == 0)
+}
+
+test "shutting every cat in isn't peace" {
+  var street = street_of([])
+  expect street.troubles(5) == [18; 5]
 }
