@@ -10,6 +10,9 @@ pub const bad = Style { color: :red, bold: true }
 pub const timber = Style { color: :yellow, bold: true }
 pub const good = Style { color: :green }
 
+// The background of an hour in which there was a standoff.
+pub const standoff = Color.numbered(52)
+
 // Each cat has a color, which is also the color of its scent.
 pub table coat(cat: Cat) -> Color {
   :admiral => :numbered(33)

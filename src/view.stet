@@ -2,6 +2,7 @@
 import extra/term_ui as ui
 import extra/tui { Run }
 import ./app { App }
+import ./chart
 import ./clock { day_of, time_text }
 import ./palette
 import ./picture
@@ -14,8 +15,11 @@ pub fn show(edit app: App) {
     picture.draw(edit frame, app.street, app.cat)
   })
 
+  ui.canvas(height: :fixed(chart.height), (edit frame) => chart.draw(edit frame, app))
+  ui.label(chart.cursor_words(app))
   ui.spacer()
-  ui.label("space pause  +/- speed  n next day  q quit", style: palette.faint)
+  ui.label("arrows move  space pause  +/- speed  n next day  q quit", style: palette.faint)
+  cursor_keys(edit app)
   time_keys(edit app)
   if ui.is_pressed(:char('q')) { ui.quit() }
 }
@@ -38,4 +42,11 @@ fn time_keys(edit app: App) {
   if ui.is_pressed(:char('+')) or ui.is_pressed(:char('=')) { app.change_speed(1) }
   if ui.is_pressed(:char('-')) { app.change_speed(-1) }
   if ui.is_pressed(:char('n')) { app.skip_to_tomorrow() }
+}
+
+fn cursor_keys(edit app: App) {
+  if ui.is_pressed(:up) { app.move_cursor(houses: -1, hours: 0) }
+  if ui.is_pressed(:down) { app.move_cursor(houses: 1, hours: 0) }
+  if ui.is_pressed(:left) { app.move_cursor(houses: 0, hours: -1) }
+  if ui.is_pressed(:right) { app.move_cursor(houses: 0, hours: 1) }
 }

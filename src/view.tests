@@ -1,6 +1,19 @@
 // A Session runs the view with no terminal.
 import ./cast { Cat }
 
+const up = "\x1b[A"
+const down = "\x1b[B"
+const right = "\x1b[C"
+const left = "\x1b[D"
+
+// The line of the screen that begins with this label.
+fn row(screen: Str, label: Str) -> Text {
+  screen.lines().first_where(line => line.starts_with(label)) else panic("no {label} in {screen}")
+}
+
+// Only the picture of the street.
+fn gardens(screen: Str) -> Text { screen.lines()[1..1 + picture.height].join("\n") }
+
 type Player { app: App, session: ui.Session }
 
 fn Player.new() -> Player {
@@ -57,7 +70,21 @@ test "a standoff is drawn, and its scent has faded by breakfast" {
   var player = Player.new()
   screen = player.wait(20)
   expect screen.contains("*^A^* hss") and screen.contains("*^B^* hss") and screen.contains("•")
-  later = player.wait(4 * 60)
+  later = gardens(player.wait(4 * 60))
   expect later.contains("·") and not later.contains("•")
-  expect not player.wait(100).contains("·")
+  expect not gardens(player.wait(100)).contains("·")
+}
+
+test "the timetable starts empty, and shows who stayed and who passed" {
+  var player = Player.new()
+  expect row(player.screen(), "1 heap").trim() == "1 heap  ·"
+  expect row(player.press("nn"), "1 heap").starts_with("1 heap  ·  A  B  B  ·  ·  ·  ·  ·  a  a  ")
+}
+
+test "the line under the timetable counts the days on which each cat used the cursor's slot" {
+  var player = Player.new()
+  expect player.screen().contains("The sunny shed at 00:00: still watching.")
+  expect player.press("nnn" + up + up).contains("heap at 00:00, in 3 days: Admiral 3, Biscuit 1")
+  expect player.press(up + left).contains("The long grass at 23:00, in 3 days: nobody")
+  expect player.press(down + right + right).contains("The compost heap at 01:00")
 }

@@ -1,0 +1,78 @@
+// Draws the timetable, with a row for each garden and three columns for each hour.
+import extra/tui { Frame, Run, Style }
+import ./app { App }
+import ./cast { Cat, Garden }
+import ./clock { Hour, hour_of, hour_text, hours_per_day }
+import ./palette
+
+pub const height = 7
+
+const label_width = 8
+const hour_width = 3
+
+// A cat that's in a garden for fewer minutes than this is only passing, and gets a small letter.
+const minutes_to_stay = 20
+
+pub fn draw(edit frame: Frame, app: App) {
+  draw_hours(edit frame, app)
+  for cat in Cat.all {
+    row = Int(cat) + 1
+    label = "{cat.home.number()} {cat.home.name}"
+    frame.put(0, row, label, if cat == app.cat { palette.chosen } else { palette.plain })
+    for hour in 0..hours_per_day {
+      frame.put_row(column_of(hour), row, slot_runs(app, cat.home, hour))
+    }
+  }
+}
+
+fn column_of(hour: Hour) -> Int { label_width + hour * hour_width }
+
+fn draw_hours(edit frame: Frame, app: App) {
+  for hour in 0..hours_per_day {
+    is_now = hour == hour_of(app.street.now)
+    style = Style { bold: is_now, dim: not is_now, reverse: hour == app.hour }
+    frame.put(column_of(hour), 0, hour.zero_pad(2), style)
+    if is_now { frame.put(column_of(hour) - 1, 0, "▸", palette.timber) }
+  }
+}
+
+fn slot_runs(app: App, garden: Garden, hour: Hour) -> List<Run> {
+  var runs = List<Run>(), filler = Style { dim: true }
+  if app.timetable.latest(garden, hour) is some(slot) {
+    if slot.had_standoff { filler.background = palette.standoff }
+    for cat in Cat.all.filter(cat => slot.has(cat)) {
+      is_staying = slot.minutes[Int(cat)] >= minutes_to_stay
+      is_regular = app.timetable.latest(garden, hour, days_earlier: 1)?.has(cat) else false
+      text = if is_staying { cat.initial() } else { cat.initial().lower_ascii() }
+      style = Style { color: palette.coat(cat), background: filler.background, bold: is_regular }
+      runs.push(Run { text, style: Style { ..style, underline: slot.had_standoff } })
+    }
+
+    if runs.is_empty() { runs.push(Run { text: "·", style: filler }) }
+    if runs.size > hour_width {
+      runs.truncate(hour_width - 1)
+      runs.push(Run { text: "+", style: filler })
+    }
+  }
+
+  while runs.size < hour_width { runs.push(Run { text: " ", style: filler }) }
+  if garden == app.cat.home and hour == app.hour {
+    for edit run in runs { run.style = Style { ..run.style, reverse: true, dim: false } }
+  }
+
+  runs
+}
+
+// Says who has been using the slot that the cursor is on.
+pub fn cursor_words(app: App) -> Text {
+  (garden, days) = (app.cat.home, app.timetable.days_watched())
+  heading = "The {garden.title} at {hour_text(app.hour)}"
+  if days == 0 { return "{heading}: still watching." }
+  users = Cat.all.filter_map(cat => {
+    count = app.timetable.days_seen(cat, garden, app.hour)
+    if count > 0 { "{cat.title} {count}" } else { none }
+  })
+
+  names = if users.is_empty() { "nobody" } else { users.join(", ") }
+  "{heading}, in {days.with_noun("day", "days")}: {names}"
+}
