@@ -1,6 +1,6 @@
 // The state of the interface, and what the player can do to it.
-import ./cast { Cat, your_cat }
-import ./clock { Hour }
+import ./cast { Cat, Meal, your_cat }
+import ./clock { Hour, hour_text }
 import ./street { Street }
 import ./timetable { Timetable }
 
@@ -19,6 +19,7 @@ pub type App {
   // The cursor is on this cat's house and garden, at this hour.
   pub readonly cat: Cat = your_cat,
   pub readonly hour: Hour = 0,
+  pub readonly notice: Text? = none,  // What came of the last key, until the cursor moves.
 }
 
 pub fn App.new() -> App { App { street: Street.new() } }
@@ -44,6 +45,45 @@ pub fn App.skip_to_tomorrow(edit self) {
 
 // The cursor goes round at the edges.
 pub fn App.move_cursor(edit self, houses: Int, hours: Int) {
+  @notice = none
   @cat = Cat.all[(Int(@cat) + houses).floor_mod(Cat.all.size)]
   @hour = (@hour + hours).floor_mod(clock.hours_per_day)
+}
+
+pub fn App.toggle_flap(edit self) {
+  @street.toggle_flap(@cat, @hour)
+  state = if @street.is_locked(@cat, @hour) { "locked" } else { "open" }
+  @notice =
+    "{@cat.title}'s flap is {state} from {hour_text(@hour)} to {hour_text(@hour + 1)} every day."
+}
+
+// Breakfast and supper have no hour in common, so the cursor's hour says which is meant.
+pub fn App.move_meal(edit self) {
+  for meal in Meal.all {
+    if @street.move_meal(@cat, meal, @hour) {
+      @notice = "{@cat.title}'s {meal.name} is now at {hour_text(@hour)}."
+      return
+    }
+  }
+
+  hours =
+    Meal.all.map(meal => "{meal.name} from {hour_text(meal.earliest)} to {hour_text(meal.latest)}")
+  @notice = "They'll serve {hours.join(", and ")}."
+}
+
+pub fn App.toggle_walkway(edit self) {
+  garden = @cat.home
+  @street.toggle_walkway(garden) catch problem {
+    @notice = match problem {
+      :leads_nowhere => "No cat needs to get past a garden at the end of the row."
+      :no_timber => "There's no timber left. Take another walkway down first."
+      :cat_on_it => "There's a cat on that walkway."
+    }
+
+    return
+  }
+
+  state = if @street.has_walkway(garden) { "is up" } else { "is down" }
+  spare = @street.spare_walkways()
+  @notice = "The walkway past the {garden.title} {state}. There's timber for {spare} more."
 }

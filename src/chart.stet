@@ -1,7 +1,7 @@
 // Draws the timetable, with a row for each garden and three columns for each hour.
 import extra/tui { Frame, Run, Style }
 import ./app { App }
-import ./cast { Cat, Garden }
+import ./cast { Cat, Garden, Meal }
 import ./clock { Hour, hour_of, hour_text, hours_per_day }
 import ./palette
 
@@ -25,7 +25,7 @@ pub fn draw(edit frame: Frame, app: App) {
   }
 }
 
-fn column_of(hour: Hour) -> Int { label_width + hour * hour_width }
+fn column_of(hour: Int) -> Int { label_width + hour * hour_width }
 
 fn draw_hours(edit frame: Frame, app: App) {
   for hour in 0..hours_per_day {
@@ -61,6 +61,24 @@ fn slot_runs(app: App, garden: Garden, hour: Hour) -> List<Run> {
   }
 
   runs
+}
+
+pub const house_height = 2
+
+// Draws the chosen house's flap hours and mealtimes, in the timetable's columns.
+pub fn draw_house(edit frame: Frame, app: App) {
+  house = app.street.houses[Int(app.cat)]
+  frame.put(0, 0, "{app.cat.initial()} flap", palette.for_cat(app.cat))
+  frame.put(0, 1, "{app.cat.initial()} meals", palette.for_cat(app.cat))
+  for hour, is_locked in house.locked_hours {
+    (text, style) = if is_locked { ("[x]", palette.bad) } else { ("[ ]", palette.good) }
+    frame.put(column_of(hour), 0, text, Style { ..style, reverse: hour == app.hour })
+  }
+
+  for meal in Meal.all {
+    for hour in meal.earliest..=meal.latest { frame.put(column_of(hour), 1, "---", palette.faint) }
+    frame.put(column_of(house.mealtime(meal)), 1, "><>", palette.for_cat(app.cat))
+  }
 }
 
 // Says who has been using the slot that the cursor is on.

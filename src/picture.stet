@@ -91,6 +91,10 @@ fn draw_house(edit frame: Frame, street: Street, cat: Cat, is_selected: Bool) {
     frame.put(left, room_row, sprite(street, cat), palette.for_cat(cat))
   }
 
+  if street.houses[Int(cat)].bowl is not none {
+    frame.put(left + 9, room_row, "><>", palette.plain)
+  }
+
   name = "{cat.home.number()} {cat.title}{if cat == your_cat { " (you)" } else { "" }}"
   frame.put(left, name_row, name, Style { ..palette.for_cat(cat), reverse: is_selected })
 }

@@ -16,10 +16,15 @@ pub fn show(edit app: App) {
   })
 
   ui.canvas(height: :fixed(chart.height), (edit frame) => chart.draw(edit frame, app))
-  ui.label(chart.cursor_words(app))
+  ui.canvas(height: :fixed(chart.house_height), (edit frame) => chart.draw_house(edit frame, app))
+  ui.label(app.notice else chart.cursor_words(app))
   ui.spacer()
-  ui.label("arrows move  space pause  +/- speed  n next day  q quit", style: palette.faint)
+  ui.label(
+    "arrows move  f flap  m meal  w walkway  space pause  +/- speed  n next day  q quit",
+    style: palette.faint,
+  )
   cursor_keys(edit app)
+  arranging_keys(edit app)
   time_keys(edit app)
   if ui.is_pressed(:char('q')) { ui.quit() }
 }
@@ -49,4 +54,10 @@ fn cursor_keys(edit app: App) {
   if ui.is_pressed(:down) { app.move_cursor(houses: 1, hours: 0) }
   if ui.is_pressed(:left) { app.move_cursor(houses: 0, hours: -1) }
   if ui.is_pressed(:right) { app.move_cursor(houses: 0, hours: 1) }
+}
+
+fn arranging_keys(edit app: App) {
+  if ui.is_pressed(:char('f')) { app.toggle_flap() }
+  if ui.is_pressed(:char('m')) { app.move_meal() }
+  if ui.is_pressed(:char('w')) { app.toggle_walkway() }
 }

@@ -88,3 +88,31 @@ test "the line under the timetable counts the days on which each cat used the cu
   expect player.press(up + left).contains("The long grass at 23:00, in 3 days: nobody")
   expect player.press(down + right + right).contains("The compost heap at 01:00")
 }
+
+test "f unlocks the flap at the cursor's hour, and the cat goes out" {
+  var player = Player.new()
+  expect row(player.wait(30), "C flap").starts_with("C flap  [x][x]")
+  screen = player.press("f")
+  expect row(screen, "C flap").starts_with("C flap  [ ][x]")
+  expect screen.contains("Clem's flap is open from 00:00 to 01:00 every day.")
+  expect player.wait(1).lines()[4].contains("=^C^=")
+}
+
+test "m moves whichever meal can be served at the cursor's hour" {
+  var player = Player.new()
+  expect player.press("m").contains("breakfast from 05:00 to 10:00, and supper from 15:00 to 19:00")
+  expect player.press(right.repeat(5) + "m").contains("Clem's breakfast is now at 05:00.")
+  screen = player.press(right.repeat(14) + "m")
+  expect screen.contains("Clem's supper is now at 19:00.")
+  expect row(screen, "C meals").words().list()
+    == ["C", "meals", "><>---------------", "------------><>"]
+}
+
+test "w puts a walkway up or takes it down, or says why it can't" {
+  var player = Player.new()
+  expect player.press("w").contains("╒════════════╕")
+  expect player.press(down + "w").contains("past the pond is up. There's timber for 0 more.")
+  expect player.press(down + "w").contains("no timber left")
+  expect player.press(down + "w").contains("end of the row")
+  expect not player.press(up + up + "w" + up + "w").contains("═")
+}
