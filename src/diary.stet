@@ -1,9 +1,19 @@
 // The street's diary, and the words that it's written in.
-import ./cast { Cat, Garden, Meal, Outing }
+import ./cast { Cat, Garden, Meal, Outing, your_cat }
 import ./clock { Minute, hour_text }
-import ./mind { Shift }
+import ./mind { Encounter, Shift }
+
+// Why your cat is at the door. `start` is the hour at which its round had that outing.
+pub type Demand =
+  | set_out(Outing, start: Int)
+  | come_home(Outing, start: Int)
+  | take_refuge(Encounter)
+  | try_again(Encounter)
+
+pub fn Demand.is_to_go_out(self) -> Bool { self is :set_out(_, _) | :try_again(_) }
 
 pub type Event =
+  | asked(Demand)
   | standoff(winner: Cat, loser: Cat, Garden)
   | turned_back(Cat, rival: Cat, Garden)
   | missed_outing(Cat, Outing)
@@ -14,6 +24,7 @@ pub data Entry { at: Minute, event: Event }
 
 pub fn Event.words(self) -> Text {
   match self {
+    :asked(demand) => "{your_cat.title} wants {if demand.is_to_go_out() { "out" } else { "in" }}."
     :standoff(winner, loser, garden) =>
       "Standoff by the {garden.title}: {winner.title} sees off {loser.title}."
     :turned_back(cat, rival, garden) =>

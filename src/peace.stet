@@ -18,7 +18,7 @@ pub fn tally(entries: [Entry], day: Size) -> Tally {
     match entry.event {
       :standoff(_, _, _) => counted.standoffs += 1
       :missed_outing(_, _) | :went_hungry(_, _) => counted.missed += 1
-      :turned_back(_, _, _) | :shifted(_, _) => {}
+      :asked(_) | :turned_back(_, _, _) | :shifted(_, _) => {}
     }
   }
 

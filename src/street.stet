@@ -1,8 +1,8 @@
 // The street, a minute at a time.
 import arrays
-import ./cast { Cat, Garden, Meal, Outing }
+import ./cast { Cat, Garden, Meal, Outing, your_cat }
 import ./clock { Hour, Minute, hour_of, minutes_per_hour }
-import ./diary { Entry, Event }
+import ./diary { Demand, Entry, Event }
 import ./house { House }
 import ./mind { Encounter, Experience, Mind }
 import ./round { Round }
@@ -228,6 +228,7 @@ fn Street.walk(edit self, cat: Cat) {
   if uses_flap and not activity.is_at_flap {
     activity.is_at_flap = true
     activity.busy_until = @now + minutes_at_flap
+    if cat == your_cat { @write(:asked(@demand(cat))) }
     return
   }
 
@@ -237,6 +238,19 @@ fn Street.walk(edit self, cat: Cat) {
   activity.arrived_at = @now
   activity.busy_until = @now + minutes_per_garden
   @places[Int(cat)] = to
+}
+
+// Why a cat has just come to its flap.
+fn Street.demand(self, cat: Cat) -> Demand {
+  outing = @round(cat).latest_outing(hour_of(@now))
+  start = @round(cat).start(outing)
+  scare = @activities[Int(cat)].last_scare
+  if @place(cat) is :indoors {
+    began = @now - clock.minute_of_day(@now) + start * minutes_per_hour
+    if scare is some(it) and it.at >= began { :try_again(it) } else { :set_out(outing, start) }
+  } else {
+    if scare is some(it) and @is_scared(cat) { :take_refuge(it) } else { :come_home(outing, start) }
+  }
 }
 
 // Counts a cat's time at its haunt, and in the outing's last minute says if it had too little.

@@ -61,9 +61,10 @@ test "a cat that's locked out waits in its own garden" {
   expect street.place(:admiral) == :indoors
 }
 
-// What the diary says about this cat.
+// What the diary says about this cat, apart from its demands.
 fn Street.news_of(self, cat: Cat) -> List<Text> {
   @diary
+    .filter(entry => entry.event is not :asked(_))
     .map(entry => "{clock.time_text(entry.at)} {entry.event.words()}")
     .filter(line => line.contains(cat.title))
 }

@@ -51,7 +51,7 @@ pub fn Timetable.latest(self, garden: Garden, hour: Hour, days_earlier: Size = 0
 
 pub fn Timetable.days_watched(self) -> Size { @past.size }
 
-// On how many of the finished days the cat was in the garden at this hour.
-pub fn Timetable.days_seen(self, cat: Cat, garden: Garden, hour: Hour) -> Size {
-  @past.count(sheet => sheet[Int(garden)][hour].has(cat))
+// On how many of the finished days the cat was in the garden, in any of the hours from `first`.
+pub fn Timetable.days_seen(self, cat: Cat, garden: Garden, first: Int, hours: Size = 1) -> Size {
+  @past.count(sheet => sheet[Int(garden)][first..first + hours].any(slot => slot.has(cat)))
 }

@@ -1,0 +1,48 @@
+import ./app { App }
+
+fn after_days(days: Size) -> App {
+  var app = App.new()
+  for _ in 0..days { app.skip_to_tomorrow() }
+  app
+}
+
+// What can now be said of the demands that were made on one day.
+fn explained(app: App, day: Size) -> List<Text> {
+  app.street.diary.filter_map(entry => {
+    :asked(demand) = entry.event else return none
+    if clock.day_of(entry.at) != day { return none }
+    "{clock.time_text(entry.at)} {entry.event.words()} {explain(demand, app.timetable)}"
+  })
+}
+
+test "on the first day, your cat goes out and in again for no reason that you can see" {
+  var app = App.new()
+  while clock.hour_of(app.street.now) < 9 { app.beat() }
+  expect explained(app, day: 1) == [
+    "00:06 Clem wants out. Who knows why?",
+    "08:06 Clem wants out. Who knows why?",
+    "08:27 Clem wants in. Who knows why?",
+    "08:44 Clem wants out. Who knows why?",
+    "08:55 Clem wants in. Who knows why?",
+  ]
+}
+
+test "a day of the timetable gives a guess, and a second one gives the reason" {
+  expect explained(after_days(1), day: 1).has("19:21 Clem wants in. Something to do with Admiral?")
+  expect explained(after_days(2), day: 1)
+    .has("19:21 Clem wants in. She met Admiral, who uses the sunny shed at 19:00.")
+  expect explained(after_days(3), day: 3).last_items(4) == [
+    "21:06 Clem wants out. It's her turn at the catmint.",
+    "21:14 Clem wants in. She smelled Admiral, who uses the sunny shed at 20:00.",
+    "21:39 Clem wants out. She hopes that Admiral has left the sunny shed.",
+    "22:52 Clem wants in. Her turn at the catmint is over.",
+  ]
+}
+
+test "a demand that's always refused is never explained" {
+  var app = App.new()
+  app.move_cursor(houses: 0, hours: 22)
+  app.toggle_flap()  // Or she'd be locked out, and wouldn't have to ask at midnight.
+  for _ in 0..6 { app.skip_to_tomorrow() }
+  expect explained(app, day: 6).first() == "00:06 Clem wants out. Who knows why?"
+}
