@@ -11,9 +11,12 @@ pub table Speed | minutes: Size | arrows: Str {
   dash          | 12            | ">>>"
 }
 
+pub type Page = street | demands | diary
+
 pub type App {
   pub readonly street: Street,
   pub readonly timetable: Timetable = Timetable.new(),
+  pub readonly page: Page = :street,
   pub readonly speed: Speed = :amble,
   pub readonly is_paused: Bool = false,
   // The cursor is on this cat's house and garden, at this hour.
@@ -31,6 +34,11 @@ fn App.pass_minute(edit self) {
 
 pub fn App.beat(edit self) {
   for _ in 0..@speed.minutes { @pass_minute() }
+}
+
+// Asking for the page that's already showing goes back to the street.
+pub fn App.turn_to(edit self, page: Page) {
+  @page = if page == @page { :street } else { page }
 }
 
 pub fn App.toggle_pause(edit self) { @is_paused = not @is_paused }
@@ -86,4 +94,14 @@ pub fn App.toggle_walkway(edit self) {
   state = if @street.has_walkway(garden) { "is up" } else { "is down" }
   spare = @street.spare_walkways()
   @notice = "The walkway past the {garden.title} {state}. There's timber for {spare} more."
+}
+
+// Unlocks your own flap for this hour, wherever the cursor is.
+pub fn App.answer_cat(edit self) {
+  (@cat, @hour) = (your_cat, clock.hour_of(@street.now))
+  if @street.is_locked(@cat, @hour) {
+    @toggle_flap()
+  } else {
+    @notice = "The flap is already open. {your_cat.title} just likes you to know."
+  }
 }

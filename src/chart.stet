@@ -1,11 +1,12 @@
 // Draws the timetable, with a row for each garden and three columns for each hour.
 import extra/tui { Frame, Run, Style }
 import ./app { App }
-import ./cast { Cat, Garden, Meal }
+import ./cast { Cat, Garden, Meal, your_cat }
 import ./clock { Hour, hour_of, hour_text, hours_per_day }
+import ./diary
 import ./palette
 
-pub const height = 7
+pub const height = 8
 
 const label_width = 8
 const hour_width = 3
@@ -22,6 +23,28 @@ pub fn draw(edit frame: Frame, app: App) {
     for hour in 0..hours_per_day {
       frame.put_row(column_of(hour), row, slot_runs(app, cat.home, hour))
     }
+  }
+
+  draw_demands(edit frame, app, row: height - 1)
+}
+
+// Each demand of the last 24 hours is an arrow under its hour: up for out, and down for in.
+fn draw_demands(edit frame: Frame, app: App, row: Int) {
+  style = palette.for_cat(your_cat)
+  frame.put(0, row, "{your_cat.initial()} asks", style)
+  now = app.street.now
+  var arrows = List.filled(hours_per_day, List<Text>())
+  for entry in diary.since(app.street.diary, clock.day_of(now) - 1) {
+    :asked(demand) = entry.event else continue
+    hours_ago = now / clock.minutes_per_hour - entry.at / clock.minutes_per_hour
+    if hours_ago < hours_per_day {
+      arrows[hour_of(entry.at)].push(if demand.is_to_go_out() { "↑" } else { "↓" })
+    }
+  }
+
+  for hour, asked in arrows {
+    text = if asked.size > hour_width { "↕{asked.size}" } else { asked.join("") }
+    frame.put(column_of(hour), row, text, style)
   }
 }
 

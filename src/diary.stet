@@ -1,6 +1,6 @@
 // The street's diary, and the words that it's written in.
 import ./cast { Cat, Garden, Meal, Outing, your_cat }
-import ./clock { Minute, hour_text }
+import ./clock { Minute, day_of, hour_text }
 import ./mind { Encounter, Shift }
 
 // Why your cat is at the door. `start` is the hour at which its round had that outing.
@@ -21,6 +21,11 @@ pub type Event =
   | shifted(Cat, Shift)
 
 pub data Entry { at: Minute, event: Event }
+
+// The entries from the start of this day on.
+pub fn since(entries: [Entry], day: Int) -> [Entry] {
+  entries[entries.partition_point(entry => day_of(entry.at) < day)..]
+}
 
 pub fn Event.words(self) -> Text {
   match self {

@@ -1,5 +1,4 @@
 // Whether peace is settling, as judged from the diary.
-import ./clock { day_of }
 import ./diary { Entry }
 
 // This many calm days in a row are peace.
@@ -13,8 +12,7 @@ pub fn Tally.troubles(self) -> Size { @standoffs + @missed }
 // Counts the troubles of one day, given a diary that goes no further than that day's end.
 pub fn tally(entries: [Entry], day: Size) -> Tally {
   var counted = Tally {}
-  for entry in reverse entries {
-    if day_of(entry.at) < day { break }
+  for entry in diary.since(entries, day) {
     match entry.event {
       :standoff(_, _, _) => counted.standoffs += 1
       :missed_outing(_, _) | :went_hungry(_, _) => counted.missed += 1

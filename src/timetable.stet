@@ -51,6 +51,8 @@ pub fn Timetable.latest(self, garden: Garden, hour: Hour, days_earlier: Size = 0
 
 pub fn Timetable.days_watched(self) -> Size { @past.size }
 
+pub fn Timetable.covers(self, at: Minute) -> Bool { day_of(at) >= day_of(@now) - @past.size }
+
 // On how many of the finished days the cat was in the garden, in any of the hours from `first`.
 pub fn Timetable.days_seen(self, cat: Cat, garden: Garden, first: Int, hours: Size = 1) -> Size {
   @past.count(sheet => sheet[Int(garden)][first..first + hours].any(slot => slot.has(cat)))

@@ -4,6 +4,7 @@ import extra/tui { Run }
 import ./app { App }
 import ./chart
 import ./clock { day_of, time_text }
+import ./journal
 import ./palette
 import ./picture
 
@@ -11,22 +12,65 @@ const beat = 50ms
 
 pub fn show(edit app: App) {
   title_bar(app)
+  match app.page {
+    :street => street_page(edit app)
+    :demands => {
+      timetable(app)
+      ui.separator()
+      journal.demands(app)
+      key_line([("↑↓", "scroll"), ("esc", "back to the street")])
+    }
+    :diary => {
+      journal.whole_diary(app)
+      key_line([("↑↓", "scroll"), ("esc", "back to the street")])
+    }
+  }
+
+  key_line([
+    ("space", "pause"),
+    ("+-", "speed"),
+    ("n", "next day"),
+    ("c", "Clem"),
+    ("d", "diary"),
+    ("q", "quit"),
+  ])
+  time_keys(edit app)
+  page_keys(edit app)
+  if ui.is_pressed(:char('q')) { ui.quit() }
+}
+
+fn street_page(edit app: App) {
   ui.canvas(height: :fixed(picture.height), (edit frame) => {
     picture.draw(edit frame, app.street, app.cat)
   })
 
-  ui.canvas(height: :fixed(chart.height), (edit frame) => chart.draw(edit frame, app))
+  timetable(app)
   ui.canvas(height: :fixed(chart.house_height), (edit frame) => chart.draw_house(edit frame, app))
   ui.label(app.notice else chart.cursor_words(app))
-  ui.spacer()
-  ui.label(
-    "arrows move  f flap  m meal  w walkway  space pause  +/- speed  n next day  q quit",
-    style: palette.faint,
-  )
+  journal.latest(app)
+  key_line([
+    ("arrows", "house and hour"),
+    ("f", "flap"),
+    ("m", "meal"),
+    ("w", "walkway"),
+    ("o", "open up for Clem"),
+  ])
   cursor_keys(edit app)
   arranging_keys(edit app)
-  time_keys(edit app)
-  if ui.is_pressed(:char('q')) { ui.quit() }
+}
+
+fn timetable(app: App) {
+  ui.canvas(height: :fixed(chart.height), (edit frame) => chart.draw(edit frame, app))
+}
+
+fn key_line(keys: [(Str, Str)]) {
+  var runs = List<Run>()
+  for (key, action) in keys {
+    runs.push(Run { text: key, style: palette.strong })
+    runs.push(Run { text: " {action}  ", style: palette.faint })
+  }
+
+  ui.styled_text(runs, wraps: false)
 }
 
 fn title_bar(app: App) {
@@ -60,4 +104,11 @@ fn arranging_keys(edit app: App) {
   if ui.is_pressed(:char('f')) { app.toggle_flap() }
   if ui.is_pressed(:char('m')) { app.move_meal() }
   if ui.is_pressed(:char('w')) { app.toggle_walkway() }
+  if ui.is_pressed(:char('o')) { app.answer_cat() }
+}
+
+fn page_keys(edit app: App) {
+  if ui.is_pressed(:char('c')) { app.turn_to(:demands) }
+  if ui.is_pressed(:char('d')) { app.turn_to(:diary) }
+  if ui.is_pressed(:escape) { app.turn_to(:street) }
 }

@@ -116,3 +116,27 @@ test "w puts a walkway up or takes it down, or says why it can't" {
   expect player.press(down + "w").contains("end of the row")
   expect not player.press(up + up + "w" + up + "w").contains("═")
 }
+
+test "o answers your cat, wherever the cursor is" {
+  var player = Player.new()
+  expect player.wait(10).contains("1 00:06 Clem wants out. Who knows why?")
+  expect row(player.press(down + right + "o"), "C flap").starts_with("C flap  [ ][x]")
+  expect player.press("o").contains("already open")
+}
+
+test "the last day's demands are arrows under the timetable" {
+  var player = Player.new()
+  expect row(player.press("nnn"), "C asks").words().list() == ["C", "asks", "↓", "↕4", "↑↓", "↑↓↑↓"]
+}
+
+test "c lists your cat's demands, and d shows the whole diary" {
+  var player = Player.new()
+  demands = player.press("nnnc")
+  expect demands.contains(
+    "3 21:14 Clem wants in. She smelled Admiral, who uses the sunny shed at 20:00."
+  )
+  expect not demands.contains("Standoff")
+  expect player.press("d").contains("Standoff")
+  expect player.press("\x1b[H").contains("1 08:09 Standoff by the pond: Duchess sees off Eric.")
+  expect player.press("d").contains("3 Clem (you)")
+}
