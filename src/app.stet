@@ -1,6 +1,7 @@
 // The state of the interface, and what the player can do to it.
 import ./cast { Cat, Meal, your_cat }
 import ./clock { Hour, hour_text }
+import ./peace { Tally }
 import ./street { Street }
 import ./timetable { Timetable }
 
@@ -16,6 +17,7 @@ pub type Page = street | demands | diary
 pub type App {
   pub readonly street: Street,
   pub readonly timetable: Timetable = Timetable.new(),
+  pub readonly tallies: List<Tally> = [],  // One for each finished day.
   pub readonly page: Page = :street,
   pub readonly speed: Speed = :amble,
   pub readonly is_paused: Bool = false,
@@ -30,6 +32,17 @@ pub fn App.new() -> App { App { street: Street.new() } }
 fn App.pass_minute(edit self) {
   @street.tick()
   @timetable.observe(@street)
+  if clock.minute_of_day(@street.now) == 0 { @finish_day() }
+}
+
+fn App.finish_day(edit self) {
+  was_at_peace = peace.outlook(@tallies) == :peace
+  day = clock.day_of(@street.now) - 1
+  @tallies.push(peace.tally(@street.diary, day))
+  if peace.outlook(@tallies) == :peace and not was_at_peace {
+    (@page, @is_paused) = (:street, true)
+    @notice = "Peace has settled on the street, after {day} days. Space lets them go on."
+  }
 }
 
 pub fn App.beat(edit self) {

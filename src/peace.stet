@@ -1,4 +1,5 @@
 // Whether peace is settling, as judged from the diary.
+import ./clock { day_of }
 import ./diary { Entry }
 
 // This many calm days in a row are peace.
@@ -9,10 +10,10 @@ pub data Tally { standoffs: Size = 0, missed: Size = 0 }  // `missed` counts out
 
 pub fn Tally.troubles(self) -> Size { @standoffs + @missed }
 
-// Counts the troubles of one day, given a diary that goes no further than that day's end.
 pub fn tally(entries: [Entry], day: Size) -> Tally {
   var counted = Tally {}
   for entry in diary.since(entries, day) {
+    if day_of(entry.at) > day { break }
     match entry.event {
       :standoff(_, _, _) => counted.standoffs += 1
       :missed_outing(_, _) | :went_hungry(_, _) => counted.missed += 1
@@ -25,7 +26,7 @@ pub fn tally(entries: [Entry], day: Size) -> Tally {
 
 pub type Outlook = too_soon | worsening | stuck | settling | calm(days: Size) | peace
 
-// Compares the last finished day with the three before it.
+// Compares the last finished day with the three before it. Up to a quarter either way is no change.
 pub fn outlook(days: [Tally]) -> Outlook {
   last = days.last() else return :too_soon
   calm_days = days.size - (days.find_last_where(day => day.troubles() > 0).map(at => at + 1) else 0)
@@ -34,11 +35,10 @@ pub fn outlook(days: [Tally]) -> Outlook {
 
   before = days[..days.size - 1].last_items(3)
   if before.is_empty() { return :too_soon }
-  match (last.troubles() * before.size - before.sum(day => day.troubles())).sign() {
-    1 => :worsening
-    0 => :stuck
-    else => :settling
-  }
+  usual = before.sum(day => day.troubles())
+  change = last.troubles() * before.size - usual
+  if change.abs() * 4 <= usual { return :stuck }
+  if change > 0 { :worsening } else { :settling }
 }
 
 fn outlook_after(standoffs: [Size]) -> Outlook {
@@ -46,7 +46,8 @@ fn outlook_after(standoffs: [Size]) -> Outlook {
 }
 
 expect outlook_after([]) == :too_soon and outlook_after([9]) == :too_soon
-expect outlook_after([9, 8]) == :settling and outlook_after([2, 3]) == :worsening
+expect outlook_after([6, 6, 5, 6]) == :stuck and outlook_after([9, 8]) == :stuck
+expect outlook_after([9, 6]) == :settling and outlook_after([2, 3]) == :worsening
 expect outlook_after([9, 4, 4, 4]) == :settling and outlook_after([9, 4, 4, 4, 4]) == :stuck
 expect outlook_after([4, 0, 0]) == :calm(2) and outlook_after([4, 0, 0, 0]) == :peace
 expect outlook_after([0, 0, 0, 1]) == :worsening
@@ -59,6 +60,7 @@ test "a day's tally has its standoffs, and its missed outings and meals" {
     Entry { at: 1500, event: :turned_back(:fig, :eric, :mint) },
     Entry { at: 1559, event: :missed_outing(:fig, :night) },
     Entry { at: 2879, event: :went_hungry(:fig, :supper) },
+    Entry { at: 2880, event: :standoff(:eric, :fig, :mint) },
   ]
   expect tally(entries, 2) == Tally { standoffs: 1, missed: 2 }
 }

@@ -3,15 +3,15 @@ import extra/term_ui as ui
 import extra/tui { Run }
 import ./app { App }
 import ./chart
-import ./clock { day_of, time_text }
 import ./journal
 import ./palette
 import ./picture
+import ./title_bar
 
 const beat = 50ms
 
 pub fn show(edit app: App) {
-  title_bar(app)
+  title_bar.show(app)
   match app.page {
     :street => street_page(edit app)
     :demands => {
@@ -71,18 +71,6 @@ fn key_line(keys: [(Str, Str)]) {
   }
 
   ui.styled_text(runs, wraps: false)
-}
-
-fn title_bar(app: App) {
-  now = app.street.now
-  ui.styled_text(
-    runs: [
-      Run { text: "Out and In Again", style: palette.strong },
-      Run { text: "  Day {day_of(now)}  {time_text(now)} " },
-      Run { text: if app.is_paused { "paused" } else { app.speed.arrows }, style: palette.faint },
-    ],
-    wraps: false,
-  )
 }
 
 fn time_keys(edit app: App) {

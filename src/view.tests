@@ -140,3 +140,28 @@ test "c lists your cat's demands, and d shows the whole diary" {
   expect player.press("\x1b[H").contains("1 08:09 Standoff by the pond: Duchess sees off Eric.")
   expect player.press("d").contains("3 Clem (you)")
 }
+
+test "the title bar charts each day's troubles, and says how they're going" {
+  var player = Player.new()
+  expect row(player.press("n"), "Out").contains("Troubles █ 25, too soon to say")
+  expect row(player.press("nn"), "Out").contains("Troubles █▄▂ 6, settling")
+  expect row(player.press("nnnn"), "Out").contains("6, not settling")
+}
+
+test "the game can be won from the keyboard, and stops to say so" {
+  var player = Player.new()
+  _ = player.press("nnn")
+  for (breakfast, supper) in [(7, 19), (5, 18), (9, 15), (7, 16), (9, 18), (9, 15)] {
+    keys = right.repeat(breakfast) + "m" + right.repeat(supper - breakfast) + "m"
+    _ = player.press(keys + right.repeat(24 - supper) + down)
+  }
+
+  // Open Clem's and Duchess's flaps from 22:00 to 06:00, and bridge the pond and the catmint.
+  open_up = left + left + ("f" + right).repeat(8) + left.repeat(6)
+  _ = player.press(open_up + down + open_up + "w" + down + "w")
+  expect row(player.press("nnn"), "Out").contains("calm day 1 of 3")
+  screen = player.press("nn")
+  expect screen.contains("Peace has settled on the street, after 8 days.")
+  expect screen.contains("paused") and screen.contains("at peace")
+  expect player.press(" n").contains("Day 10  00:00 >")
+}
