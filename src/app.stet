@@ -12,19 +12,19 @@ pub table Speed | minutes: Size | arrows: Str {
   dash          | 12            | ">>>"
 }
 
-pub type Page = street | demands | diary
+pub type Page = help | street | demands | diary
 
 pub type App {
   pub readonly street: Street,
   pub readonly timetable: Timetable = Timetable.new(),
   pub readonly tallies: List<Tally> = [],  // One for each finished day.
-  pub readonly page: Page = :street,
+  pub readonly page: Page = :help,
   pub readonly speed: Speed = :amble,
   pub readonly is_paused: Bool = false,
   // The cursor is on this cat's house and garden, at this hour.
   pub readonly cat: Cat = your_cat,
   pub readonly hour: Hour = 0,
-  pub readonly notice: Text? = none,  // What came of the last key, until the cursor moves.
+  pub readonly notice: Text? = none,  // It's shown in place of what the cursor is on.
 }
 
 pub fn App.new() -> App { App { street: Street.new() } }
@@ -45,6 +45,9 @@ fn App.finish_day(edit self) {
   }
 }
 
+// Time stands still while the player reads the help.
+pub fn App.is_running(self) -> Bool { not @is_paused and @page != :help }
+
 pub fn App.beat(edit self) {
   for _ in 0..@speed.minutes { @pass_minute() }
 }
@@ -54,7 +57,7 @@ pub fn App.turn_to(edit self, page: Page) {
   @page = if page == @page { :street } else { page }
 }
 
-pub fn App.toggle_pause(edit self) { @is_paused = not @is_paused }
+pub fn App.toggle_pause(edit self) { (@is_paused, @notice) = (not @is_paused, none) }
 
 pub fn App.change_speed(edit self, by: Int) {
   if Speed.all.get(Int(@speed) + by) is some(speed) { @speed = speed }

@@ -13,7 +13,7 @@ const bars = ["_", "▁", "▂", "▃", "▄", "▅", "▆", "▇", "█"]
 
 pub fn show(app: App) {
   now = app.street.now
-  pace = if app.is_paused { "paused" } else { app.speed.arrows }
+  pace = if app.is_running() { app.speed.arrows } else { "paused" }
   var runs: List<Run> = [
     Run { text: "Out and In Again", style: palette.strong },
     Run { text: "  Day {day_of(now)}  {time_text(now)} " },

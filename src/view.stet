@@ -3,6 +3,7 @@ import extra/term_ui as ui
 import extra/tui { Run }
 import ./app { App }
 import ./chart
+import ./help
 import ./journal
 import ./palette
 import ./picture
@@ -10,9 +11,28 @@ import ./title_bar
 
 const beat = 50ms
 
+// The timetable needs all of these columns.
+const min_columns = 80
+const min_rows = 24
+
 pub fn show(edit app: App) {
+  ui.with_size((columns, rows) => {
+    if columns < min_columns or rows < min_rows {
+      ui.text(
+        "The street needs a terminal of {min_columns} by {min_rows}. Enlarge it, or press q to quit."
+      )
+    } else {
+      current_page(edit app)
+    }
+  })
+
+  if ui.is_pressed(:char('q')) { ui.quit() }
+}
+
+fn current_page(edit app: App) {
   title_bar.show(app)
   match app.page {
+    :help => return help_page(edit app)
     :street => street_page(edit app)
     :demands => {
       timetable(app)
@@ -32,11 +52,18 @@ pub fn show(edit app: App) {
     ("n", "next day"),
     ("c", "Clem"),
     ("d", "diary"),
+    ("?", "help"),
     ("q", "quit"),
   ])
   time_keys(edit app)
   page_keys(edit app)
-  if ui.is_pressed(:char('q')) { ui.quit() }
+}
+
+fn help_page(edit app: App) {
+  help.show()
+  key_line([("enter", "go to the street"), ("q", "quit")])
+  if ui.is_pressed(:enter) or ui.is_pressed(:char(' ')) { app.turn_to(:street) }
+  page_keys(edit app)
 }
 
 fn street_page(edit app: App) {
@@ -74,7 +101,7 @@ fn key_line(keys: [(Str, Str)]) {
 }
 
 fn time_keys(edit app: App) {
-  if not app.is_paused and ui.every("beat", beat) { app.beat() }
+  if app.is_running() and ui.every("beat", beat) { app.beat() }
   if ui.is_pressed(:char(' ')) { app.toggle_pause() }
   if ui.is_pressed(:char('+')) or ui.is_pressed(:char('=')) { app.change_speed(1) }
   if ui.is_pressed(:char('-')) { app.change_speed(-1) }
@@ -98,5 +125,6 @@ fn arranging_keys(edit app: App) {
 fn page_keys(edit app: App) {
   if ui.is_pressed(:char('c')) { app.turn_to(:demands) }
   if ui.is_pressed(:char('d')) { app.turn_to(:diary) }
+  if ui.is_pressed(:char('?')) { app.turn_to(:help) }
   if ui.is_pressed(:escape) { app.turn_to(:street) }
 }

@@ -18,7 +18,7 @@ type Player { app: App, session: ui.Session }
 
 fn Player.new() -> Player {
   var player = Player { app: App.new(), session: ui.Session.new((80, 24)) }
-  _ = player.screen()
+  _ = player.press("\r")  // This leaves the help.
   player
 }
 
@@ -164,4 +164,34 @@ test "the game can be won from the keyboard, and stops to say so" {
   expect screen.contains("Peace has settled on the street, after 8 days.")
   expect screen.contains("paused") and screen.contains("at peace")
   expect player.press(" n").contains("Day 10  00:00 >")
+}
+
+test "the help fits on the screen, and time waits for it" {
+  var player = Player.new()
+  _ = player.press("?")
+  screen = player.wait(10)
+  expect screen.contains("00:00 paused") and screen.contains("Six cats")
+  expect screen.contains("timber for two.")
+}
+
+test "a terminal that's too small says so, and time waits for a larger one" {
+  var player = Player.new()
+  player.session.resize(each((79, 24), (80, 23)))
+  _ = player.screen()
+  expect player.wait(10).contains("needs a terminal of 80 by 24")
+  player.session.resize((120, 40))
+  expect player.screen().contains("Day 1  00:00")
+}
+
+test "no keys at any size make the view panic" (choices: List<u8>, columns: u8, rows: u8) {
+  var player = Player.new()
+  for choice in choices.first_items(40) {
+    events = player.session.active_events()
+    player.session.send_event(events[choice % events.size])
+    expect player.wait(1).contains("Out and In Again")
+    if player.session.has_quit() { return }
+  }
+
+  player.session.resize((columns, rows))
+  expect player.screen().lines().size <= rows
 }

@@ -30,6 +30,8 @@ fn main() {
   terminal = Exec.stream(child, :input) else panic("it has no terminal")
   var screen = tui.Pane.new(80, 24, 0)
   wait_for(terminal, edit screen, "Day 1")
+  terminal.add("\r".bytes)
+  wait_for(terminal, edit screen, "Clem wants out")
   terminal.add("n".bytes)
   wait_for(terminal, edit screen, "Day 2")
   terminal.add("q".bytes)
