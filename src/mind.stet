@@ -104,6 +104,10 @@ fn Mind.encounters_today(self) -> List<Encounter> {
 
 // Today's meal, if the cat ate it and it wasn't served at the hour that the cat expected.
 fn Mind.surprising(self, meal: Meal) -> Serving? {
+  claim if result is some(serving) {
+    serving.meal == meal and serving.hour != @round.mealtime(meal) and @today.has(:meal(serving))
+  }
+
   for experience in @today {
     if experience is :meal(serving)
         and serving.meal == meal
@@ -117,6 +121,10 @@ fn Mind.surprising(self, meal: Meal) -> Serving? {
 
 // The worst thing that happened on today's outing, if the cat backed off from anything.
 fn Mind.worst_upset(self, outing: Outing) -> Encounter? {
+  claim if result is some(it) {
+    @today.has(:encounter(it)) and @round.includes(outing, hour_of(it.at))
+  }
+
   var worst: Encounter? = none
   for experience in @today {
     :encounter(it) = experience else continue

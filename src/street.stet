@@ -84,6 +84,12 @@ spec fn adds_only_true_entries(before: Street, after: Street) -> Bool {
   every entry in after.diary { before.diary.has(entry) or is_true(after, entry) }
 }
 
+spec fn adds_no_standoff(before: Street, after: Street) -> Bool {
+  every entry in after.diary {
+    before.diary.has(entry) or entry.event is not :standoff(_, _, _)
+  }
+}
+
 // Whether the cat is where it would have to be, this minute, to have this experience.
 spec fn is_witness(street: Street, cat: Cat, experience: Experience) -> Bool {
   match experience {
@@ -138,15 +144,46 @@ pub fn Street.toggle_walkway(edit self, garden: Garden) {
 
 // Lets one minute pass.
 pub fn Street.tick(edit self) {
+  claim @now == old @now + 1
+
   @now += 1
-  if clock.minute_of_day(@now) == 0 {
-    for cat in Cat.all { @start_day(cat) }
+  if clock.minute_of_day(@now) == 0 { @start_day() }
+  @move_cats()
+  for cat in Cat.all { @mark(cat) }
+  @react()
+}
+
+fn Street.start_day(edit self) {
+  claim adds_no_standoff(old self, self)
+  claim every cat: Cat { @minds[Int(cat)].today.is_empty() }
+  claim every cat: Cat {
+    @houses[Int(cat)].locked_hours == (old @houses)[Int(cat)].locked_hours
   }
 
-  for cat in Cat.all { @walk(cat) }
+  for at, cat in Cat.all {
+    invariant adds_no_standoff(old self, self) and rounds_are_explained(old self, self)
+    invariant every done in 0..at { @minds[done].today.is_empty() }
+    invariant every waiting in at..6 { identical(@minds[waiting], (old @minds)[waiting]) }
 
-  // Nobody moves after this point, so all that follows is about where the cats are this minute.
-  for cat in Cat.all { @mark(cat) }
+    @houses[Int(cat)].start_day()
+    for shift in @minds[Int(cat)].sleep_on_it() {
+      invariant adds_no_standoff(old self, self)
+
+      @write(:shifted(cat, shift))
+    }
+  }
+}
+
+fn Street.move_cats(edit self) {
+  claim adds_no_standoff(old self, self)
+
+  for cat in Cat.all { @walk(cat) }
+}
+
+// Nobody moves here, so all of it is about where the cats are this minute.
+fn Street.react(edit self) {
+  claim every cat: Cat { @round(cat) == (old self).round(cat) }
+
   for cat in Cat.all {
     for rival in Cat.all { @confront(cat, rival) }
   }
@@ -162,11 +199,6 @@ fn Street.write(edit self, event: Event) {
   proved require is_true(self, Entry { at: @now, event })
 
   @diary.push(Entry { at: @now, event })
-}
-
-fn Street.start_day(edit self, cat: Cat) {
-  @houses[Int(cat)].start_day()
-  for shift in @minds[Int(cat)].sleep_on_it() { @write(:shifted(cat, shift)) }
 }
 
 // Food stays in the bowl until it's eaten, the next meal is served or the day ends.
