@@ -1,0 +1,148 @@
+// Plays at random while an onlooker writes down where every cat is in every minute. The rules are
+// then checked against those notes, and not against anything that the cats or the street worked
+// out.
+import random
+import ./cast { Cat, Garden, Meal, Outing }
+import ./clock { Hour }
+import ./round { Round }
+import ./street { Place, Street }
+import ./timetable { Timetable }
+
+type Minutes = Int where 0 <= it <= 600
+
+type Move = flap(Cat, Hour) | meal(Cat, Meal, Hour) | walkway(Garden) | wait(Minutes)
+
+// `places` has an item for each minute since the start. `locked` is the onlooker's own copy of the
+// flap hours.
+type Onlooker {
+  street: Street,
+  timetable: Timetable,
+  places: List<[Place; 6]>,
+  locked: Set<(Cat, Int)>,
+}
+
+fn Onlooker.new() -> Onlooker {
+  var locked = Set<(Cat, Int)>()
+  for cat in [Cat.clem, Cat.duchess] {
+    for hour in [22, 23, 0, 1, 2, 3, 4, 5] { locked.add((cat, hour)) }
+  }
+
+  Onlooker { street: Street.new(), timetable: Timetable.new(), places: [[:indoors; 6]], locked }
+}
+
+fn Onlooker.play(edit self, move: Move) {
+  rounds = Cat.all.map(cat => @street.round(cat))
+  match move {
+    :flap(cat, hour) => {
+      @street.toggle_flap(cat, hour)
+      if @locked.has((cat, hour)) {
+        _ = @locked.swap_remove((cat, hour))
+      } else {
+        @locked.add((cat, hour))
+      }
+    }
+    :meal(cat, meal, hour) => _ = @street.move_meal(cat, meal, hour)
+    :walkway(garden) => @street.toggle_walkway(garden) catch _ {}  // A refusal is a move too.
+    :wait(minutes) => {
+      for _ in 0..minutes { @watch_minute() }
+      return
+    }
+  }
+
+  expect Cat.all.map(cat => @street.round(cat)) == rounds
+}
+
+fn Onlooker.watch_minute(edit self) {
+  rounds = Cat.all.map(cat => @street.round(cat))
+  @street.tick()
+  @timetable.observe(@street)
+  now = @places.size
+  @places.push(@street.places)
+  for cat in Cat.all {
+    if (@place(cat, now - 1) is :indoors) != (@place(cat, now) is :indoors) {
+      expect not @locked.has((cat, now / 60 % 24))
+    }
+
+    if @street.round(cat) != rounds[Int(cat)] { @check_change(cat, rounds[Int(cat)], now) }
+  }
+}
+
+fn Onlooker.place(self, cat: Cat, minute: Int) -> Place { @places[minute][Int(cat)] }
+
+// Whether the cat was in a garden that another cat was in, or had been in for the last four hours.
+fn Onlooker.met_or_smelled(self, cat: Cat, minute: Int) -> Bool {
+  here = @place(cat, minute)
+  here is :garden(_) and @places[max(minute - 240, 0)..minute + 1].any(places => {
+    Cat.all.any(other => other != cat and places[Int(other)] == here)
+  })
+}
+
+// A round changes at midnight, and only in ways that the day just gone accounts for.
+fn Onlooker.check_change(self, cat: Cat, before: Round, now: Int) {
+  expect now % 1440 == 0
+  after = @street.round(cat)
+  for outing in Outing.all {
+    if outing.follows is some(meal) and after.mealtime(meal) != before.mealtime(meal) {
+      expect yesterday(now, after.mealtime(meal), 24).any(at => @place(cat, at) is :indoors)
+    } else if after.start(outing) != before.start(outing) {
+      expect yesterday(now, before.start(outing), before.end(outing))
+        .any(at => @met_or_smelled(cat, at))
+    }
+  }
+}
+
+// The minutes between two hours of the day that has just ended.
+fn yesterday(midnight: Int, from: Int, to: Int) -> List<Int> {
+  List.filled_by((to - from) * 60, index => midnight - 1440 + from * 60 + index)
+}
+
+fn Onlooker.check_diary(self) {
+  for entry in @street.diary {
+    :standoff(one, other, garden) = entry.event else continue
+    expect one != other
+    expect @place(one, entry.at) == :garden(garden) and @place(other, entry.at) == :garden(garden)
+  }
+}
+
+// Checks each of the last 24 hours, counting the one that's under way.
+fn Onlooker.check_timetable(self) {
+  last_hour = (@places.size - 1) / 60
+  for hour in max(last_hour - 23, 0)..=last_hour {
+    notes = @places[hour * 60..].first_items(60)
+    for garden in Garden.all {
+      slot = @timetable.latest(garden, hour % 24) else panic("a watched hour is missing")
+      expect slot.minutes
+        == Cat.all.map(cat => notes.count(places => places[Int(cat)] == :garden(garden)))
+      expect slot.had_standoff == @street.diary.any(entry => {
+        entry.at / 60 == hour and entry.event is :standoff(_, _, place) and place == garden
+      })
+    }
+  }
+}
+
+fn audit(moves: [Move]) {
+  var onlooker = Onlooker.new()
+  for move in moves { onlooker.play(move) }
+  onlooker.check_timetable()
+
+  // This gives the last moves a night to take effect.
+  for _ in 0..3 { onlooker.play(:wait(500)) }
+  onlooker.check_diary()
+  onlooker.check_timetable()
+}
+
+test "the rules hold whatever the player does" (moves: List<Move>) { audit(moves.first_items(40)) }
+
+test "the rules hold through a month of meddling" {
+  var rng = random.new(each(1..=3)), moves = List<Move>()
+  for _ in 0..150 {
+    cat = Cat.all[rng.below(6)]
+    meal = Meal.all[rng.below(2)]
+    moves.push(:flap(cat, rng.below(24)))
+    moves.push(:meal(cat, meal, meal.earliest + rng.below(5)))
+    moves.push(:walkway(Garden.all[rng.below(6)]))
+    moves.push(:wait(rng.below(600)))
+  }
+
+  audit(moves)
+}
