@@ -71,6 +71,13 @@ fn slot_runs(app: App, garden: Garden, hour: Hour) -> List<Run> {
       runs.push(Run { text, style: Style { ..style, underline: slot.had_standoff } })
     }
 
+    for cat in Cat.all.filter(cat => slot.was_missed_by[Int(cat)]) {
+      runs.push(Run {
+        text: "!",
+        style: Style { ..palette.for_cat(cat), background: filler.background },
+      })
+    }
+
     if runs.is_empty() { runs.push(Run { text: "·", style: filler }) }
     if runs.size > hour_width {
       runs.truncate(hour_width - 1)
@@ -108,6 +115,12 @@ pub fn draw_house(edit frame: Frame, app: App) {
 pub fn cursor_words(app: App) -> Text {
   (garden, days) = (app.cat.home, app.timetable.days_watched())
   heading = "The {garden.title} at {hour_text(app.hour)}"
+  slot = app.timetable.latest(garden, app.hour)
+  missed = Cat.all.filter(cat => slot is some(it) and it.was_missed_by[Int(cat)])
+  if not missed.is_empty() {
+    return "{heading}: {missed.map(cat => cat.title).join(" and ")} missed a turn."
+  }
+
   if days == 0 { return "{heading}: still watching." }
   users = Cat.all.filter_map(cat => {
     count = app.timetable.days_seen(cat, garden, app.hour)

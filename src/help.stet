@@ -19,8 +19,8 @@ pub fn show() {
       "The timetable",
       """
         shows the last 24 hours in each garden. A capital is a cat that stayed, a small letter
-        one that passed, and bold one that came the day before too. Red is a standoff. As it
-        fills in, it explains Clem's demands.
+        one that passed, and bold one that came the day before too. Red is a standoff, and ! a
+        missed outing. As it fills in, it explains Clem's demands.
         """,
     )
     paragraph("f", "locks or opens the flap of the house at the cursor, for that hour each day.")

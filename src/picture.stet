@@ -109,11 +109,13 @@ fn draw_walkway(edit frame: Frame, street: Street, garden: Garden) {
   }
 }
 
-// Cats stand one behind another, nearest the house first.
+// Cats stand one behind another, and only the one nearest the house has room to speak.
 fn draw_visitors(edit frame: Frame, street: Street, garden: Garden) {
   for index, cat in Cat.all.filter(cat => street.place(cat) == :garden(garden)) {
     column = left_of(garden) + index / lawn_rows * plot_width / 2
-    frame.put(column, lawn_rows - index % lawn_rows, sprite(street, cat), palette.for_cat(cat))
+    text = sprite(street, cat)
+    shown = if index == 0 { text[..] } else { text.cut(' ').0 }
+    frame.put(column, lawn_rows - index % lawn_rows, shown, palette.for_cat(cat))
   }
 }
 

@@ -1,5 +1,5 @@
-// A record of who has used each garden at each hour. It's only what a neighbour at a window would
-// see, so it knows nothing about what the cats intend.
+// A record of who has used each garden at each hour. It comes from where the cats are and from
+// the diary, and never from their rounds.
 import ./cast { Cat, Garden }
 import ./clock { Hour, Minute, day_of, hour_of }
 import ./street { Street }
@@ -7,8 +7,12 @@ import ./street { Street }
 // How many finished days are kept.
 pub const days_kept = 7
 
-// One hour in one garden. `minutes` has how long each cat spent there.
-pub data Slot { minutes: [Size; 6] = [0; 6], had_standoff: Bool = false }
+// One hour in one garden.
+pub data Slot {
+  minutes: [Size; 6] = [0; 6],  // How long each cat spent there.
+  had_standoff: Bool = false,
+  was_missed_by: [Bool; 6] = [false; 6],  // Whether each cat's outing to it came to nothing.
+}
 
 pub fn Slot.has(self, cat: Cat) -> Bool { @minutes[Int(cat)] > 0 }
 
@@ -37,6 +41,9 @@ pub fn Timetable.observe(edit self, street: Street) {
   for entry in reverse street.diary {
     if entry.at < @now { break }
     if entry.event is :standoff(_, _, garden) { @today[Int(garden)][hour].had_standoff = true }
+    if entry.event is :missed_outing(cat, outing) {
+      @today[Int(cat.haunt(outing))][hour].was_missed_by[Int(cat)] = true
+    }
   }
 }
 

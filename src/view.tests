@@ -69,7 +69,7 @@ test "a cat that's out is drawn in the garden, and one that's shut in asks at th
 test "a standoff is drawn, and its scent has faded by breakfast" {
   var player = Player.new()
   screen = player.wait(20)
-  expect screen.contains("*^A^* hss") and screen.contains("*^B^* hss") and screen.contains("•")
+  expect screen.contains("*^A^* hss") and screen.contains("*^B^*") and screen.contains("•")
   later = gardens(player.wait(4 * 60))
   expect later.contains("·") and not later.contains("•")
   expect not gardens(player.wait(100)).contains("·")
@@ -194,4 +194,11 @@ test "no keys at any size make the view panic" (choices: List<u8>, columns: u8, 
 
   player.session.resize((columns, rows))
   expect player.screen().lines().size <= rows
+}
+
+test "a missed outing is marked where the cat wanted to be" {
+  var player = Player.new()
+  screen = player.press("n" + up + up + up + right)
+  expect row(screen, "6 grass").starts_with("6 grass ·  F! ")
+  expect screen.contains("The long grass at 01:00: Duchess missed a turn.")
 }
