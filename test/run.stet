@@ -1,6 +1,4 @@
 // Types into the built program, PROGRAM, on a terminal of its own, and checks what it draws.
-//
-// Keep this to starting, a key or two and quitting. Test whole screens with a ui.Session.
 import exec
 import net
 import settings
@@ -25,7 +23,6 @@ fn main() {
     input_permit: exec.any_input(),
   }
 
-  // To pass arguments, write "{program} ARG" in place of `program`.
   :started(child) = exec.start(program, options) else panic("it didn't start")
   terminal = Exec.stream(child, :input) else panic("it has no terminal")
   var screen = tui.Pane.new(80, 24, 0)
@@ -34,6 +31,12 @@ fn main() {
   wait_for(terminal, edit screen, "Clem wants out")
   terminal.add("n".bytes)
   wait_for(terminal, edit screen, "Day 2")
+
+  // The diary is never trimmed, so see that a very long game still runs and can be read.
+  terminal.add("n".repeat(1000).bytes)
+  wait_for(terminal, edit screen, "Day 1002")
+  terminal.add("d".bytes)
+  wait_for(terminal, edit screen, "back to the street")
   terminal.add("q".bytes)
 
   // Read to the end, since it can't end while the terminal's buffer is full.
