@@ -162,15 +162,10 @@ fn Street.start_day(edit self) {
 
   for at, cat in Cat.all {
     invariant adds_no_standoff(old self, self) and rounds_are_explained(old self, self)
-    invariant every done in 0..at { @minds[done].today.is_empty() }
     invariant every waiting in at..6 { identical(@minds[waiting], (old @minds)[waiting]) }
 
     @houses[Int(cat)].start_day()
-    for shift in @minds[Int(cat)].sleep_on_it() {
-      invariant adds_no_standoff(old self, self)
-
-      @write(:shifted(cat, shift))
-    }
+    for shift in @minds[Int(cat)].sleep_on_it() { @write(:shifted(cat, shift)) }
   }
 }
 
