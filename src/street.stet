@@ -1,5 +1,4 @@
 // The street, a minute at a time.
-import arrays
 import ./cast { Cat, Garden, Meal, Outing, your_cat }
 import ./clock { Hour, Minute, hour_of, minutes_per_hour }
 import ./diary { Demand, Entry, Event }
@@ -111,10 +110,9 @@ spec fn remembers_only_what_happened(before: Street, after: Street) -> Bool {
 }
 
 pub fn Street.new() -> Street {
-  Street {
-    houses: arrays.map(Cat.all, cat => House.new(cat)),
-    minds: arrays.map(Cat.all, cat => Mind.new(cat)),
-  }
+  var houses = [House.new(your_cat); 6], minds = [Mind.new(your_cat); 6]
+  for at, cat in Cat.all { (houses[at], minds[at]) = (House.new(cat), Mind.new(cat)) }
+  Street { houses, minds }
 }
 
 pub fn Street.place(self, cat: Cat) -> Place { @places[Int(cat)] }
