@@ -4,6 +4,8 @@
 import random
 import ./cast { Cat, Garden, Meal, Outing }
 import ./clock { Hour }
+import ./diary { Entry }
+import ./mind { Serving }
 import ./round { Round }
 import ./street { Place, Street }
 import ./timetable { Timetable }
@@ -12,6 +14,30 @@ type Minutes = Int where 0 <= it <= 600
 
 type Move = flap(Cat, Hour) | meal(Cat, Meal, Hour) | walkway(Garden) | wait(Minutes)
 
+// The onlooker's own account of a household's day.
+data Kitchen {
+  mealtimes: [Hour; 2],
+  served: List<Meal> = [],
+  bowl: Serving? = none,
+  eaten: List<Serving> = [],
+}
+
+// Returns the meal that's thrown away in this minute, if any.
+fn Kitchen.pass_minute(edit self, now: Int, is_cat_in: Bool) -> Meal? {
+  hour = now / 60 % 24
+  var wasted: Serving? = none
+  for meal in Meal.all {
+    if hour >= @mealtimes[Int(meal)] and not @served.has(meal) {
+      @served.push(meal)
+      wasted = replace(edit @bowl, Serving { meal, hour })
+    }
+  }
+
+  if is_cat_in and @bowl.take() is some(serving) { @eaten.push(serving) }
+  if now % 1440 == 1439 { wasted = @bowl.take() }
+  wasted?.meal
+}
+
 // `places` has an item for each minute since the start. `locked` is the onlooker's own copy of the
 // flap hours.
 type Onlooker {
@@ -19,6 +45,8 @@ type Onlooker {
   timetable: Timetable,
   places: List<[Place; 6]>,
   locked: Set<(Cat, Int)>,
+  kitchens: List<Kitchen>,
+  wasted_meals: List<Entry> = [],
 }
 
 fn Onlooker.new() -> Onlooker {
@@ -27,7 +55,13 @@ fn Onlooker.new() -> Onlooker {
     for hour in [22, 23, 0, 1, 2, 3, 4, 5] { locked.add((cat, hour)) }
   }
 
-  Onlooker { street: Street.new(), timetable: Timetable.new(), places: [[:indoors; 6]], locked }
+  Onlooker {
+    street: Street.new(),
+    timetable: Timetable.new(),
+    places: [[:indoors; 6]],
+    locked,
+    kitchens: Cat.all.map(cat => Kitchen { mealtimes: cast.usual_mealtimes(cat) }),
+  }
 }
 
 fn Onlooker.play(edit self, move: Move) {
@@ -41,7 +75,11 @@ fn Onlooker.play(edit self, move: Move) {
         @locked.add((cat, hour))
       }
     }
-    :meal(cat, meal, hour) => _ = @street.move_meal(cat, meal, hour)
+    :meal(cat, meal, hour) => {
+      is_allowed = if meal == :breakfast { 5 <= hour <= 10 } else { 15 <= hour <= 19 }
+      expect @street.move_meal(cat, meal, hour) == is_allowed
+      if is_allowed { @kitchens[Int(cat)].mealtimes[Int(meal)] = hour }
+    }
     :walkway(garden) => @street.toggle_walkway(garden) catch _ {}  // A refusal is a move too.
     :wait(minutes) => {
       for _ in 0..minutes { @watch_minute() }
@@ -63,8 +101,29 @@ fn Onlooker.watch_minute(edit self) {
       expect not @locked.has((cat, now / 60 % 24))
     }
 
-    if @street.round(cat) != rounds[Int(cat)] { @check_change(cat, rounds[Int(cat)], now) }
+    if now % 1440 == 0 {
+      @check_change(cat, rounds[Int(cat)], now)
+    } else {
+      expect @street.round(cat) == rounds[Int(cat)]
+    }
+
+    @watch_kitchen(cat, now)
   }
+}
+
+fn Onlooker.watch_kitchen(edit self, cat: Cat, now: Int) {
+  is_cat_in = @place(cat, now) is :indoors
+  edit kitchen = @kitchens[Int(cat)]
+  if now % 1440 == 0 {
+    expect kitchen.served == [:breakfast, :supper]
+    kitchen = Kitchen { mealtimes: kitchen.mealtimes }
+  }
+
+  if kitchen.pass_minute(now, is_cat_in) is some(meal) {
+    @wasted_meals.push(Entry { at: now, event: :went_hungry(cat, meal) })
+  }
+
+  expect @street.houses[Int(cat)].bowl == kitchen.bowl
 }
 
 fn Onlooker.place(self, cat: Cat, minute: Int) -> Place { @places[minute][Int(cat)] }
@@ -79,11 +138,15 @@ fn Onlooker.met_or_smelled(self, cat: Cat, minute: Int) -> Bool {
 
 // A round changes at midnight, and only in ways that the day just gone accounts for.
 fn Onlooker.check_change(self, cat: Cat, before: Round, now: Int) {
-  expect now % 1440 == 0
   after = @street.round(cat)
+  for meal in Meal.all {
+    eaten = @kitchens[Int(cat)].eaten.first_where(serving => serving.meal == meal)
+    expect after.mealtime(meal) == (eaten?.hour else before.mealtime(meal))
+  }
+
   for outing in Outing.all {
     if outing.follows is some(meal) and after.mealtime(meal) != before.mealtime(meal) {
-      expect yesterday(now, after.mealtime(meal), 24).any(at => @place(cat, at) is :indoors)
+      expect after.start(outing) == after.mealtime(meal) + 1
     } else if after.start(outing) != before.start(outing) {
       expect yesterday(now, before.start(outing), before.end(outing))
         .any(at => @met_or_smelled(cat, at))
@@ -97,6 +160,7 @@ fn yesterday(midnight: Int, from: Int, to: Int) -> List<Int> {
 }
 
 fn Onlooker.check_diary(self) {
+  expect @street.diary.filter(entry => entry.event is :went_hungry(_, _)) == @wasted_meals
   for entry in @street.diary {
     :standoff(one, other, garden) = entry.event else continue
     expect one != other

@@ -38,22 +38,85 @@ spec fn adds_no_standoff(before: Street, after: Street) -> Bool {
   }
 }
 
-// Whether the cat is where it would have to be, this minute, to have this experience.
-spec fn is_witness(street: Street, cat: Cat, experience: Experience) -> Bool {
+// Whether the cat is where it would have to be, this minute, to have this encounter.
+spec fn is_witness(street: Street, cat: Cat, it: Encounter) -> Bool {
+  it.at == street.now and match it.contact {
+    :meeting => are_together(street, cat, it.rival, it.garden)
+    :scent => street.place(cat) == :garden(it.garden)
+      and street.marks.read(it.garden, it.rival, street.now) == it.rival_at
+  }
+}
+
+spec fn is_lived(before: Street, after: Street, cat: Cat, experience: Experience) -> Bool {
   match experience {
-    :meal(_) => street.place(cat) is :indoors
-    :encounter(it) => it.at == street.now and match it.contact {
-      :meeting => are_together(street, cat, it.rival, it.garden)
-      :scent => street.place(cat) == :garden(it.garden)
-        and street.marks.read(it.garden, it.rival, street.now) == it.rival_at
-    }
+    :meal(serving) => after.place(cat) is :indoors and is_on_offer(before, after, cat, serving)
+    :encounter(it) => is_witness(after, cat, it)
   }
 }
 
 spec fn remembers_only_what_happened(before: Street, after: Street) -> Bool {
   every cat: Cat {
     every experience in after.minds[Int(cat)].today {
-      before.minds[Int(cat)].today.has(experience) or is_witness(after, cat, experience)
+      before.minds[Int(cat)].today.has(experience) or is_lived(before, after, cat, experience)
     }
   }
+}
+
+spec fn is_served(street: Street, cat: Cat, meal: Meal) -> Bool {
+  street.houses[Int(cat)].is_served[Int(meal)]
+}
+
+spec fn is_due(street: Street, cat: Cat, meal: Meal) -> Bool {
+  street.houses[Int(cat)].mealtimes[Int(meal)] <= hour_of(street.now)
+}
+
+// The food was in the cat's bowl already, or it has just been served and bears this very hour.
+spec fn is_on_offer(before: Street, after: Street, cat: Cat, serving: Serving) -> Bool {
+  before.houses[Int(cat)].bowl == serving
+    or (serving.hour == hour_of(after.now)
+      and not is_served(before, cat, serving.meal)
+      and is_served(after, cat, serving.meal))
+}
+
+// Food gets into a bowl only by being served. A meal is served only when it's due, and can't be
+// served again until midnight.
+spec fn serves_each_meal_once(before: Street, after: Street) -> Bool {
+  every cat: Cat {
+    (if after.houses[Int(cat)].bowl is some(serving) { is_on_offer(before, after, cat, serving) })
+      and (every meal: Meal {
+        match (is_served(before, cat, meal), is_served(after, cat, meal)) {
+          (false, true) => is_due(after, cat, meal)
+          (true, false) => clock.minute_of_day(after.now) == 0
+          else => true
+        }
+      })
+  }
+}
+
+spec fn has_served_what_is_due(street: Street, cat: Cat) -> Bool {
+  every meal: Meal {
+    if is_due(street, cat, meal) { is_served(street, cat, meal) }
+  }
+}
+
+// What holds all through the part of a minute in which nobody moves.
+spec fn is_reaction(before: Street, after: Street) -> Bool {
+  after.now == before.now
+    and after.places == before.places
+    and after.marks == before.marks
+    and (every cat: Cat {
+      after.round(cat) == before.round(cat)
+        and after.houses[Int(cat)].mealtimes == before.houses[Int(cat)].mealtimes
+        and every meal: Meal {
+          if is_served(before, cat, meal) { is_served(after, cat, meal) }
+        }
+    })
+    and adds_only_true_entries(before, after)
+    and remembers_only_what_happened(before, after)
+    and serves_each_meal_once(before, after)
+}
+
+proof fn reactions_add_up(first: Street, second: Street, third: Street) {
+  require is_reaction(first, second), is_reaction(second, third)
+  claim is_reaction(first, third)
 }

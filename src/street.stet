@@ -3,7 +3,7 @@ import ./cast { Cat, Garden, Meal, Outing, your_cat }
 import ./clock { Hour, Minute, hour_of, minutes_per_hour }
 import ./diary { Demand, Entry, Event }
 import ./house { House }
-import ./mind { Encounter, Experience, Mind }
+import ./mind { Encounter, Experience, Mind, Serving }
 import ./round { Round }
 import ./scent { Marks }
 
@@ -54,6 +54,7 @@ pub type Street {
   claim every method { rounds_are_explained(old self, self) }
   claim every method { adds_only_true_entries(old self, self) }
   claim every method { remembers_only_what_happened(old self, self) }
+  claim every method { serves_each_meal_once(old self, self) }
 
 pub fn Street.new() -> Street {
   var houses = [House.new(your_cat); 6], minds = [Mind.new(your_cat); 6]
@@ -89,6 +90,7 @@ pub fn Street.toggle_walkway(edit self, garden: Garden) {
 // Lets one minute pass.
 pub fn Street.tick(edit self) {
   claim @now == old @now + 1
+  claim every cat: Cat { has_served_what_is_due(self, cat) }
 
   @now += 1
   if clock.minute_of_day(@now) == 0 { @start_day() }
@@ -98,6 +100,7 @@ pub fn Street.tick(edit self) {
 }
 
 fn Street.start_day(edit self) {
+  proved require clock.minute_of_day(@now) == 0
   claim adds_no_standoff(old self, self)
   claim every cat: Cat { @minds[Int(cat)].today.is_empty() }
   claim every cat: Cat {
@@ -121,17 +124,50 @@ fn Street.move_cats(edit self) {
 
 // Nobody moves here, so all of it is about where the cats are this minute.
 fn Street.react(edit self) {
-  claim every cat: Cat { @round(cat) == (old self).round(cat) }
+  claim is_reaction(old self, self)
+  claim every cat: Cat { has_served_what_is_due(self, cat) }
 
   for cat in Cat.all {
-    for rival in Cat.all { @confront(cat, rival) }
+    invariant is_reaction(old self, self)
+
+    for rival in Cat.all {
+      invariant is_reaction(old self, self)
+
+      spec earlier = self
+      @confront(cat, rival)
+      proof reactions_add_up(old self, earlier, self)
+    }
   }
 
-  for cat in Cat.all {
-    for rival in Cat.all { @sniff(cat, rival) }
-    @feed(cat)
-    @enjoy(cat)
+  for at, cat in Cat.all {
+    invariant is_reaction(old self, self)
+    invariant every done in Cat.all[..at] { has_served_what_is_due(self, done) }
+
+    spec earlier = self
+    @take_turn(cat)
+    proof reactions_add_up(old self, earlier, self)
   }
+}
+
+// What a cat does once the standoffs have been settled.
+fn Street.take_turn(edit self, cat: Cat) {
+  claim is_reaction(old self, self)
+  claim has_served_what_is_due(self, cat)
+
+  for rival in Cat.all {
+    invariant is_reaction(old self, self)
+
+    spec earlier = self
+    @sniff(cat, rival)
+    proof reactions_add_up(old self, earlier, self)
+  }
+
+  spec unfed = self
+  @feed(cat)
+  proof reactions_add_up(old self, unfed, self)
+  spec fed = self
+  @enjoy(cat)
+  proof reactions_add_up(old self, fed, self)
 }
 
 fn Street.write(edit self, event: Event) {
@@ -142,6 +178,9 @@ fn Street.write(edit self, event: Event) {
 
 // Food stays in the bowl until it's eaten, the next meal is served or the day ends.
 fn Street.feed(edit self, cat: Cat) {
+  claim is_reaction(old self, self)
+  claim has_served_what_is_due(self, cat)
+
   for meal in Meal.all {
     if @houses[Int(cat)].serve(meal, hour_of(@now)) is some(uneaten) {
       @write(:went_hungry(cat, uneaten.meal))
@@ -226,6 +265,8 @@ fn Street.demand(self, cat: Cat) -> Demand {
 
 // Counts a cat's time at its haunt, and in the outing's last minute says if it had too little.
 fn Street.enjoy(edit self, cat: Cat) {
+  claim is_reaction(old self, self)
+
   outing = @outing(cat) else return
   if @goal(cat) is some(haunt) and @place(cat) == :garden(haunt) {
     @activities[Int(cat)].minutes_enjoyed += 1
@@ -248,6 +289,8 @@ fn Street.mark(edit self, cat: Cat) {
 
 // Has a standoff if these cats are in one garden, and it's `cat` that would win it.
 fn Street.confront(edit self, cat: Cat, rival: Cat) {
+  claim is_reaction(old self, self)
+
   :garden(garden) = @place(cat) else return
   if @place(rival) != :garden(garden) or not rival.gives_way_to(cat, garden) { return }
   if @is_scared(cat) or @is_scared(rival) { return }
@@ -276,6 +319,8 @@ fn Street.meet(edit self, cat: Cat, rival: Cat, garden: Garden, backed_off: Bool
 
 // A cat reads the marks in a garden as it arrives. None of them will stop it going home.
 fn Street.sniff(edit self, cat: Cat, rival: Cat) {
+  claim is_reaction(old self, self)
+
   if rival == cat or @activities[Int(cat)].arrived_at != @now { return }
   :garden(garden) = @place(cat) else return
   rival_at = @marks.read(garden, rival, @now) else return
@@ -286,7 +331,7 @@ fn Street.sniff(edit self, cat: Cat, rival: Cat) {
 }
 
 fn Street.encounter(edit self, cat: Cat, encounter: Encounter) {
-  proved require is_witness(self, cat, :encounter(encounter))
+  proved require is_witness(self, cat, encounter)
 
   @minds[Int(cat)].notice(:encounter(encounter))
   if encounter.backed_off { @activities[Int(cat)].last_scare = encounter }

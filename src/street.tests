@@ -79,6 +79,29 @@ test "a cat finds out that a meal has moved by eating it, and changes its round 
   expect street.news_of(:admiral) == ["00:00 Admiral now expects breakfast at 09:00."]
 }
 
+test "a meal that's moved to an hour already past is served at once, and that's the hour learned" {
+  var street = street_of([:admiral])
+  street.run_until(1, 6)
+  expect street.move_meal(:admiral, :breakfast, 5)
+  street.run_until(2, 0)
+  expect street.round(:admiral).mealtime(:breakfast) == 6
+  street.run_until(3, 0)
+  expect street.news_of(:admiral) == [
+    "00:00 Admiral now expects breakfast at 06:00.",
+    "00:00 Admiral now expects breakfast at 05:00.",
+  ]
+}
+
+test "a cat that comes in late learns when its meal was served, even if it has been moved since" {
+  var street = street_of([:admiral])
+  for hour in 1..9 { street.toggle_flap(:admiral, hour) }
+  expect street.move_meal(:admiral, :breakfast, 6)
+  street.run_until(1, 7)
+  expect street.move_meal(:admiral, :breakfast, 10)
+  street.run_until(2, 0)
+  expect street.news_of(:admiral) == ["00:00 Admiral now expects breakfast at 06:00."]
+}
+
 test "a cat that's locked out all day goes hungry, and learns nothing about its meals" {
   var street = street_of([:admiral])
   for hour in 1..24 { street.toggle_flap(:admiral, hour) }
