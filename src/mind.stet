@@ -51,9 +51,10 @@ pub type Mind {
   recent_days: Deque<List<Encounter>> = Deque(),
 }
   claim every method { is_explained(old @round, @round, old @today) }
+  claim every method { invents_no_past(old self, self) }
 
-// A mealtime has changed only to the hour of a meal that was eaten. An outing has moved only if the
-// meal before it has, or if the cat met or smelled another while it was on that outing.
+// A mealtime has changed only to the hour of a meal that was eaten. An outing has moved only to the
+// hour after a new mealtime, or if the cat backed off from something while it was on that outing.
 pub spec fn is_explained(before: Round, after: Round, experiences: [Experience]) -> Bool {
   (every meal: Meal {
     after.mealtime(meal) == before.mealtime(meal)
@@ -61,12 +62,37 @@ pub spec fn is_explained(before: Round, after: Round, experiences: [Experience])
   })
     and (every outing: Outing {
       after.start(outing) == before.start(outing)
-        or (outing.follows is some(meal) and after.mealtime(meal) != before.mealtime(meal))
+        or follows_new_mealtime(before, after, outing)
         or any experience in experiences {
-          experience is :encounter(it)
-            and before.start(outing) <= hour_of(it.at) < before.end(outing)
+          experience is :encounter(it) and is_upset(it, before, outing)
         }
     })
+}
+
+pub spec fn follows_new_mealtime(before: Round, after: Round, outing: Outing) -> Bool {
+  outing.follows is some(meal)
+    and after.mealtime(meal) != before.mealtime(meal)
+    and after.start(outing) == after.mealtime(meal) + 1
+}
+
+pub spec fn is_upset(it: Encounter, round: Round, outing: Outing) -> Bool {
+  it.backed_off and round.start(outing) <= hour_of(it.at) < round.end(outing)
+}
+
+// It's the same cat's mind. Each of its older days was there before, or is the day just ended.
+pub spec fn invents_no_past(before: Mind, after: Mind) -> Bool {
+  after.cat == before.cat and every day in after.recent_days {
+    before.recent_days.has(day) or every it in day { before.today.has(:encounter(it)) }
+  }
+}
+
+// Nothing has changed but what it remembers of today.
+pub spec fn has_only_noticed(before: Mind, after: Mind) -> Bool {
+  identical(after, Mind { ..before, today: after.today })
+}
+
+pub spec fn is_blank(mind: Mind, cat: Cat) -> Bool {
+  mind.cat == cat and mind.today.is_empty() and mind.recent_days.is_empty()
 }
 
 pub fn Mind.new(cat: Cat) -> Mind { Mind { cat, round: Round.first(cat) } }
@@ -99,6 +125,8 @@ pub fn Mind.sleep_on_it(edit self) -> List<Shift> {
 }
 
 fn Mind.encounters_today(self) -> List<Encounter> {
+  claim every it in result { @today.has(:encounter(it)) }
+
   @today.filter_map(experience => if experience is :encounter(it) { it } else { none })
 }
 
@@ -121,9 +149,7 @@ fn Mind.surprising(self, meal: Meal) -> Serving? {
 
 // The worst thing that happened on today's outing, if the cat backed off from anything.
 fn Mind.worst_upset(self, outing: Outing) -> Encounter? {
-  claim if result is some(it) {
-    @today.has(:encounter(it)) and @round.includes(outing, hour_of(it.at))
-  }
+  claim if result is some(it) { @today.has(:encounter(it)) and is_upset(it, @round, outing) }
 
   var worst: Encounter? = none
   for experience in @today {

@@ -11,9 +11,17 @@ spec fn passes_no_locked_flap(before: Street, after: Street) -> Bool {
   }
 }
 
+// A round changes only at midnight, and only in ways that the cat's day accounts for.
 spec fn rounds_are_explained(before: Street, after: Street) -> Bool {
   every cat: Cat {
-    mind.is_explained(before.round(cat), after.round(cat), before.minds[Int(cat)].today)
+    (after.round(cat) == before.round(cat) or clock.minute_of_day(after.now) == 0)
+      and mind.is_explained(before.round(cat), after.round(cat), before.minds[Int(cat)].today)
+  }
+}
+
+spec fn cats_invent_no_past(before: Street, after: Street) -> Bool {
+  every cat: Cat {
+    mind.invents_no_past(before.minds[Int(cat)], after.minds[Int(cat)])
   }
 }
 
@@ -38,12 +46,19 @@ spec fn adds_no_standoff(before: Street, after: Street) -> Bool {
   }
 }
 
-// Whether the cat is where it would have to be, this minute, to have this encounter.
+// Whether the cat is where it would have to be, this minute, to have this encounter. It backs off
+// from a meeting only if it's the loser, and from a mark only if that's fresh and a bolder cat's.
 spec fn is_witness(street: Street, cat: Cat, it: Encounter) -> Bool {
   it.at == street.now and match it.contact {
     :meeting => are_together(street, cat, it.rival, it.garden)
+      and it.rival_at == street.now
+      and it.backed_off == cat.gives_way_to(it.rival, it.garden)
     :scent => street.place(cat) == :garden(it.garden)
+      and it.rival != cat
       and street.marks.read(it.garden, it.rival, street.now) == it.rival_at
+      and if it.backed_off {
+        cat.gives_way_to(it.rival, it.garden) and street.now - it.rival_at < cat.caution
+      }
   }
 }
 
@@ -59,6 +74,12 @@ spec fn remembers_only_what_happened(before: Street, after: Street) -> Bool {
     every experience in after.minds[Int(cat)].today {
       before.minds[Int(cat)].today.has(experience) or is_lived(before, after, cat, experience)
     }
+  }
+}
+
+spec fn remembers_only_this_minute(before: Street, after: Street) -> Bool {
+  every cat: Cat {
+    every experience in after.minds[Int(cat)].today { is_lived(before, after, cat, experience) }
   }
 }
 
@@ -105,7 +126,7 @@ spec fn is_reaction(before: Street, after: Street) -> Bool {
     and after.places == before.places
     and after.marks == before.marks
     and (every cat: Cat {
-      after.round(cat) == before.round(cat)
+      mind.has_only_noticed(before.minds[Int(cat)], after.minds[Int(cat)])
         and after.houses[Int(cat)].mealtimes == before.houses[Int(cat)].mealtimes
         and every meal: Meal {
           if is_served(before, cat, meal) { is_served(after, cat, meal) }

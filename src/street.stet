@@ -54,9 +54,13 @@ pub type Street {
   claim every method { rounds_are_explained(old self, self) }
   claim every method { adds_only_true_entries(old self, self) }
   claim every method { remembers_only_what_happened(old self, self) }
+  claim every method { cats_invent_no_past(old self, self) }
   claim every method { serves_each_meal_once(old self, self) }
 
 pub fn Street.new() -> Street {
+  claim result.diary.is_empty()
+  claim every cat: Cat { mind.is_blank(result.minds[Int(cat)], cat) }
+
   var houses = [House.new(your_cat); 6], minds = [Mind.new(your_cat); 6]
   for at, cat in Cat.all { (houses[at], minds[at]) = (House.new(cat), Mind.new(cat)) }
   Street { houses, minds }
@@ -90,6 +94,7 @@ pub fn Street.toggle_walkway(edit self, garden: Garden) {
 // Lets one minute pass.
 pub fn Street.tick(edit self) {
   claim @now == old @now + 1
+  claim if clock.minute_of_day(@now) == 0 { remembers_only_this_minute(old self, self) }
   claim every cat: Cat { has_served_what_is_due(self, cat) }
 
   @now += 1
@@ -109,6 +114,7 @@ fn Street.start_day(edit self) {
 
   for at, cat in Cat.all {
     invariant adds_no_standoff(old self, self) and rounds_are_explained(old self, self)
+    invariant cats_invent_no_past(old self, self)
     invariant every waiting in at..6 { identical(@minds[waiting], (old @minds)[waiting]) }
 
     @houses[Int(cat)].start_day()
@@ -302,6 +308,7 @@ fn Street.confront(edit self, cat: Cat, rival: Cat) {
 
 fn Street.meet(edit self, cat: Cat, rival: Cat, garden: Garden, backed_off: Bool) {
   proved require are_together(self, cat, rival, garden)
+  proved require backed_off == cat.gives_way_to(rival, garden)
 
   @encounter(cat, Encounter {
     contact: :meeting,
