@@ -99,6 +99,7 @@ fn Onlooker.watch_minute(edit self) {
   for cat in Cat.all {
     if (@place(cat, now - 1) is :indoors) != (@place(cat, now) is :indoors) {
       expect not @locked.has((cat, now / 60 % 24))
+      expect [@place(cat, now - 1), @place(cat, now)].has(:garden(cat.home))
     }
 
     if now % 1440 == 0 {

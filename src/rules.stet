@@ -2,11 +2,33 @@
 // methods. None of this is built into the game.
 part of street
 
+spec fn is_shut(street: Street, cat: Cat, hour: Hour) -> Bool {
+  street.houses[Int(cat)].locked_hours[hour]
+}
+
+spec fn flaps_stay_as_set(before: Street, after: Street) -> Bool {
+  every cat: Cat {
+    after.houses[Int(cat)].locked_hours == before.houses[Int(cat)].locked_hours
+  }
+}
+
 // Any cat that has gone in or out did so at an hour when its flap was unlocked.
 spec fn passes_no_locked_flap(before: Street, after: Street) -> Bool {
   every cat: Cat {
     if (before.place(cat) is :indoors) != (after.place(cat) is :indoors) {
-      not before.is_locked(cat, hour_of(after.now))
+      not is_shut(before, cat, hour_of(after.now))
+    }
+  }
+}
+
+// A cat goes in and out only by its own garden, so the flap that it passes is its own. Outdoors it
+// goes no further than next door.
+spec fn cats_take_one_step(before: Street, after: Street) -> Bool {
+  every cat: Cat {
+    match (before.place(cat), after.place(cat)) {
+      (:indoors, :indoors) => true
+      (:indoors, outside) | (outside, :indoors) => outside == :garden(cat.home)
+      (:garden(from) | :walkway(from), :garden(to) | :walkway(to)) => -1 <= Int(to) - Int(from) <= 1
     }
   }
 }
@@ -132,6 +154,7 @@ spec fn is_reaction(before: Street, after: Street) -> Bool {
           if is_served(before, cat, meal) { is_served(after, cat, meal) }
         }
     })
+    and flaps_stay_as_set(before, after)
     and adds_only_true_entries(before, after)
     and remembers_only_what_happened(before, after)
     and serves_each_meal_once(before, after)

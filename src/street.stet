@@ -50,7 +50,13 @@ pub type Street {
   pub readonly diary: List<Entry> = [],
   minds: [Mind; 6],
 }
+  claim @walkways.count(is_built => is_built) <= 2 and not @walkways[0] and not @walkways[5]
+  claim every place in @places {
+    if place is :walkway(garden) { @walkways[Int(garden)] }
+  }
   claim every method { passes_no_locked_flap(old self, self) }
+  claim every method { cats_take_one_step(old self, self) }
+  claim every method except [toggle_flap] { flaps_stay_as_set(old self, self) }
   claim every method { rounds_are_explained(old self, self) }
   claim every method { adds_only_true_entries(old self, self) }
   claim every method { remembers_only_what_happened(old self, self) }
@@ -72,7 +78,15 @@ pub fn Street.round(self, cat: Cat) -> Round { @minds[Int(cat)].round }
 
 pub fn Street.is_locked(self, cat: Cat, hour: Hour) -> Bool { @houses[Int(cat)].locked_hours[hour] }
 
-pub fn Street.toggle_flap(edit self, cat: Cat, hour: Hour) { @houses[Int(cat)].toggle_flap(hour) }
+pub fn Street.toggle_flap(edit self, cat: Cat, hour: Hour) {
+  claim every whose: Cat {
+    every at: Hour {
+      (is_shut(self, whose, at) != is_shut(old self, whose, at)) == (whose == cat and at == hour)
+    }
+  }
+
+  @houses[Int(cat)].toggle_flap(hour)
+}
 
 // Returns false if the household won't serve that meal at that hour.
 pub fn Street.move_meal(edit self, cat: Cat, meal: Meal, hour: Hour) -> Bool {
@@ -108,9 +122,6 @@ fn Street.start_day(edit self) {
   proved require clock.minute_of_day(@now) == 0
   claim adds_no_standoff(old self, self)
   claim every cat: Cat { @minds[Int(cat)].today.is_empty() }
-  claim every cat: Cat {
-    @houses[Int(cat)].locked_hours == (old @houses)[Int(cat)].locked_hours
-  }
 
   for at, cat in Cat.all {
     invariant adds_no_standoff(old self, self) and rounds_are_explained(old self, self)
@@ -125,7 +136,12 @@ fn Street.start_day(edit self) {
 fn Street.move_cats(edit self) {
   claim adds_no_standoff(old self, self)
 
-  for cat in Cat.all { @walk(cat) }
+  for at, cat in Cat.all {
+    invariant cats_take_one_step(old self, self)
+    invariant every waiting in at..6 { @places[waiting] == (old @places)[waiting] }
+
+    @walk(cat)
+  }
 }
 
 // Nobody moves here, so all of it is about where the cats are this minute.
