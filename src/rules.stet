@@ -47,6 +47,24 @@ spec fn cats_invent_no_past(before: Street, after: Street) -> Bool {
   }
 }
 
+spec fn last_marked(street: Street, garden: Garden, cat: Cat) -> Minute? {
+  street.marks.left_at[Int(garden)][Int(cat)]
+}
+
+// A mark changes only when its cat is in that garden, and then bears this minute.
+spec fn marks_are_left_in_person(before: Street, after: Street) -> Bool {
+  every garden: Garden {
+    every cat: Cat {
+      last_marked(after, garden, cat) == last_marked(before, garden, cat)
+        or (last_marked(after, garden, cat) == after.now and after.place(cat) == :garden(garden))
+    }
+  }
+}
+
+spec fn has_marked_its_place(street: Street, cat: Cat) -> Bool {
+  if street.place(cat) is :garden(garden) { last_marked(street, garden, cat) == street.now }
+}
+
 spec fn are_together(street: Street, one: Cat, other: Cat, garden: Garden) -> Bool {
   one != other and street.place(one) == :garden(garden) and street.place(other) == :garden(garden)
 }

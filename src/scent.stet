@@ -6,7 +6,7 @@ import ./clock { Minute }
 pub const full_strength = 240
 
 // When each cat last marked each garden.
-pub type Marks { left_at: [[Minute?; 6]; 6] = [[none; 6]; 6] }
+pub type Marks { pub readonly left_at: [[Minute?; 6]; 6] = [[none; 6]; 6] }
 
 pub fn Marks.new() -> Marks { Marks {} }
 
@@ -16,6 +16,10 @@ pub fn Marks.leave(edit self, garden: Garden, cat: Cat, now: Minute) {
 
 // When the cat left its mark there, or none if there's nothing left to smell.
 pub fn Marks.read(self, garden: Garden, cat: Cat, now: Minute) -> Minute? {
+  claim every at: Minute {
+    (result == at) == (@left_at[Int(garden)][Int(cat)] == at and now < at + 4 * 60)
+  }
+
   left_at = try @left_at[Int(garden)][Int(cat)]
   if now - left_at < full_strength { left_at } else { none }
 }

@@ -60,11 +60,12 @@ pub type Street {
   claim every method { rounds_are_explained(old self, self) }
   claim every method { adds_only_true_entries(old self, self) }
   claim every method { remembers_only_what_happened(old self, self) }
+  claim every method { marks_are_left_in_person(old self, self) }
   claim every method { cats_invent_no_past(old self, self) }
   claim every method { serves_each_meal_once(old self, self) }
 
 pub fn Street.new() -> Street {
-  claim result.diary.is_empty()
+  claim result.diary.is_empty() and result.marks.left_at == [[none; 6]; 6]
   claim every cat: Cat { mind.is_blank(result.minds[Int(cat)], cat) }
 
   var houses = [House.new(your_cat); 6], minds = [Mind.new(your_cat); 6]
@@ -108,13 +109,14 @@ pub fn Street.toggle_walkway(edit self, garden: Garden) {
 // Lets one minute pass.
 pub fn Street.tick(edit self) {
   claim @now == old @now + 1
+  claim every cat: Cat { has_marked_its_place(self, cat) }
   claim if clock.minute_of_day(@now) == 0 { remembers_only_this_minute(old self, self) }
   claim every cat: Cat { has_served_what_is_due(self, cat) }
 
   @now += 1
   if clock.minute_of_day(@now) == 0 { @start_day() }
   @move_cats()
-  for cat in Cat.all { @mark(cat) }
+  @leave_marks()
   @react()
 }
 
@@ -305,8 +307,12 @@ pub fn Street.is_scared(self, cat: Cat) -> Bool {
   @activities[Int(cat)].last_scare is some(scare) and @now - scare.at < minutes_scared
 }
 
-fn Street.mark(edit self, cat: Cat) {
-  if @place(cat) is :garden(garden) { @marks.leave(garden, cat, @now) }
+fn Street.leave_marks(edit self) {
+  claim every cat: Cat { has_marked_its_place(self, cat) }
+
+  for cat in Cat.all {
+    if @place(cat) is :garden(garden) { @marks.leave(garden, cat, @now) }
+  }
 }
 
 // Has a standoff if these cats are in one garden, and it's `cat` that would win it.
