@@ -79,6 +79,24 @@ pub spec fn is_upset(it: Encounter, round: Round, outing: Outing) -> Bool {
   it.backed_off and round.start(outing) <= hour_of(it.at) < round.end(outing)
 }
 
+// The round did change as the shift says, and the cause that it gives was experienced.
+pub spec fn is_true_shift(
+  shift: Shift,
+  before: Round,
+  after: Round,
+  experiences: [Experience],
+) -> Bool {
+  match shift {
+    :mealtime(serving) => before.mealtime(serving.meal) != serving.hour
+      and after.mealtime(serving.meal) == serving.hour
+      and experiences.has(:meal(serving))
+    :outing(outing, start, because) => before.start(outing) != start
+      and after.start(outing) == start
+      and experiences.has(:encounter(because))
+      and is_upset(because, before, outing)
+  }
+}
+
 // It's the same cat's mind. Each of its older days was there before, or is the day just ended.
 pub spec fn invents_no_past(before: Mind, after: Mind) -> Bool {
   after.cat == before.cat and every day in after.recent_days {
@@ -102,6 +120,7 @@ pub fn Mind.notice(edit self, experience: Experience) { @today.push(experience) 
 // Changes the round in the light of the day that's ending, and returns what changed.
 pub fn Mind.sleep_on_it(edit self) -> List<Shift> {
   claim @today.is_empty()
+  claim every shift in result { is_true_shift(shift, old @round, @round, old @today) }
 
   @recent_days.push_back(@encounters_today())
   if @recent_days.size > days_remembered { _ = @recent_days.pop_front() }

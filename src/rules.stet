@@ -69,21 +69,64 @@ spec fn are_together(street: Street, one: Cat, other: Cat, garden: Garden) -> Bo
   one != other and street.place(one) == :garden(garden) and street.place(other) == :garden(garden)
 }
 
-// A standoff is dated this minute, and names two cats that are now in its garden.
-spec fn is_true(street: Street, entry: Entry) -> Bool {
-  if entry.event is :standoff(winner, loser, garden) {
-    entry.at == street.now and are_together(street, winner, loser, garden)
+// The cat is in that garden, where there's a bolder cat's mark that's fresh enough to alarm it.
+spec fn smells_danger(street: Street, cat: Cat, rival: Cat, garden: Garden) -> Bool {
+  street.place(cat) == :garden(garden)
+    and cat.gives_way_to(rival, garden)
+    and last_marked(street, garden, rival) is some(left_at)
+    and street.now - left_at < cat.caution
+}
+
+spec fn last_scare(street: Street, cat: Cat) -> Encounter? {
+  street.activities[Int(cat)].last_scare
+}
+
+// Your cat is at its flap, on the side that the demand says, and any scare is its latest one.
+spec fn is_true_demand(before: Street, after: Street, demand: Demand) -> Bool {
+  is_in = after.place(your_cat) is :indoors
+  is_out = after.place(your_cat) == :garden(your_cat.home)
+  match demand {
+    :set_out(_, _) => is_in
+    :come_home(_, _) => is_out
+    :try_again(scare) => is_in and last_scare(before, your_cat) == scare
+    :take_refuge(scare) => is_out and last_scare(before, your_cat) == scare
   }
 }
 
+// Missed outings and meals are left to the audit.
+spec fn is_true(before: Street, after: Street, event: Event) -> Bool {
+  match event {
+    :standoff(winner, loser, garden) =>
+      are_together(after, winner, loser, garden) and loser.gives_way_to(winner, garden)
+    :turned_back(cat, rival, garden) => smells_danger(after, cat, rival, garden)
+    :shifted(cat, shift) =>
+      mind.is_true_shift(shift, before.round(cat), after.round(cat), before.minds[Int(cat)].today)
+    :asked(demand) => is_true_demand(before, after, demand)
+    :missed_outing(_, _) | :went_hungry(_, _) => true
+  }
+}
+
+// The diary only grows, and each new entry is dated this minute and true.
 spec fn adds_only_true_entries(before: Street, after: Street) -> Bool {
-  every entry in after.diary { before.diary.has(entry) or is_true(after, entry) }
+  before.diary.is_prefix_of(after.diary) and every at in before.diary.size..after.diary.size {
+    after.diary[at].at == after.now and is_true(before, after, after.diary[at].event)
+  }
 }
 
-spec fn adds_no_standoff(before: Street, after: Street) -> Bool {
-  every entry in after.diary {
-    before.diary.has(entry) or entry.event is not :standoff(_, _, _)
+// The part of a minute in which an event is written.
+type Phase = midnight | moving | reacting
+
+spec fn phase_of(event: Event) -> Phase {
+  match event {
+    :shifted(_, _) => :midnight
+    :asked(_) => :moving
+    :standoff(_, _, _) | :turned_back(_, _, _) | :missed_outing(_, _) | :went_hungry(_, _) =>
+      :reacting
   }
+}
+
+spec fn adds_only(before: Street, after: Street, phase: Phase) -> Bool {
+  every at in before.diary.size..after.diary.size { phase_of(after.diary[at].event) == phase }
 }
 
 // Whether the cat is where it would have to be, this minute, to have this encounter. It backs off
@@ -114,6 +157,14 @@ spec fn remembers_only_what_happened(before: Street, after: Street) -> Bool {
     every experience in after.minds[Int(cat)].today {
       before.minds[Int(cat)].today.has(experience) or is_lived(before, after, cat, experience)
     }
+  }
+}
+
+spec fn scares_are_real(before: Street, after: Street) -> Bool {
+  every cat: Cat {
+    scare = last_scare(after, cat)
+    scare == last_scare(before, cat)
+      or (scare is some(it) and it.backed_off and is_witness(after, cat, it))
   }
 }
 
@@ -174,6 +225,8 @@ spec fn is_reaction(before: Street, after: Street) -> Bool {
     })
     and flaps_stay_as_set(before, after)
     and adds_only_true_entries(before, after)
+    and adds_only(before, after, :reacting)
+    and scares_are_real(before, after)
     and remembers_only_what_happened(before, after)
     and serves_each_meal_once(before, after)
 }

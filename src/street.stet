@@ -58,8 +58,9 @@ pub type Street {
   claim every method { cats_take_one_step(old self, self) }
   claim every method except [toggle_flap] { flaps_stay_as_set(old self, self) }
   claim every method { rounds_are_explained(old self, self) }
-  claim every method { adds_only_true_entries(old self, self) }
+  claim every method except [write] { adds_only_true_entries(old self, self) }
   claim every method { remembers_only_what_happened(old self, self) }
+  claim every method { scares_are_real(old self, self) }
   claim every method { marks_are_left_in_person(old self, self) }
   claim every method { cats_invent_no_past(old self, self) }
   claim every method { serves_each_meal_once(old self, self) }
@@ -122,12 +123,12 @@ pub fn Street.tick(edit self) {
 
 fn Street.start_day(edit self) {
   proved require clock.minute_of_day(@now) == 0
-  claim adds_no_standoff(old self, self)
+  claim adds_only(old self, self, :midnight)
   claim every cat: Cat { @minds[Int(cat)].today.is_empty() }
 
   for at, cat in Cat.all {
-    invariant adds_no_standoff(old self, self) and rounds_are_explained(old self, self)
-    invariant cats_invent_no_past(old self, self)
+    invariant adds_only(old self, self, :midnight) and adds_only_true_entries(old self, self)
+    invariant rounds_are_explained(old self, self) and cats_invent_no_past(old self, self)
     invariant every waiting in at..6 { identical(@minds[waiting], (old @minds)[waiting]) }
 
     @houses[Int(cat)].start_day()
@@ -136,7 +137,8 @@ fn Street.start_day(edit self) {
 }
 
 fn Street.move_cats(edit self) {
-  claim adds_no_standoff(old self, self)
+  claim adds_only(old self, self, :moving)
+  claim every cat: Cat { last_scare(self, cat) == last_scare(old self, cat) }
 
   for at, cat in Cat.all {
     invariant cats_take_one_step(old self, self)
@@ -194,11 +196,8 @@ fn Street.take_turn(edit self, cat: Cat) {
   proof reactions_add_up(old self, fed, self)
 }
 
-fn Street.write(edit self, event: Event) {
-  proved require is_true(self, Entry { at: @now, event })
-
-  @diary.push(Entry { at: @now, event })
-}
+// It's the caller that has to prove that the entry is true.
+fn Street.write(edit self, event: Event) { @diary.push(Entry { at: @now, event }) }
 
 // Food stays in the bowl until it's eaten, the next meal is served or the day ends.
 fn Street.feed(edit self, cat: Cat) {
