@@ -4,8 +4,8 @@
 import random
 import ./cast { Cat, Garden, Meal, Outing }
 import ./clock { Hour }
-import ./diary { Entry }
-import ./mind { Serving }
+import ./diary { Entry, Event }
+import ./mind { Contact, Serving }
 import ./round { Round }
 import ./street { Place, Street }
 import ./timetable { Timetable }
@@ -38,6 +38,9 @@ fn Kitchen.pass_minute(edit self, now: Int, is_cat_in: Bool) -> Meal? {
   wasted?.meal
 }
 
+// A time that the diary says a cat backed off, once the onlooker has found that to be possible.
+data Fright { at: Int, contact: Contact, rival: Cat }
+
 // `places` has an item for each minute since the start. `locked` is the onlooker's own copy of the
 // flap hours.
 type Onlooker {
@@ -47,6 +50,7 @@ type Onlooker {
   locked: Set<(Cat, Int)>,
   kitchens: List<Kitchen>,
   wasted_meals: List<Entry> = [],
+  frights: List<List<Fright>> = List.filled(6, []),
 }
 
 fn Onlooker.new() -> Onlooker {
@@ -92,10 +96,14 @@ fn Onlooker.play(edit self, move: Move) {
 
 fn Onlooker.watch_minute(edit self) {
   rounds = Cat.all.map(cat => @street.round(cat))
+  written = @street.diary.size
   @street.tick()
   @timetable.observe(@street)
   now = @places.size
   @places.push(@street.places)
+  expect @street.diary[written..].all(entry => entry.at == now)
+  news = @street.diary[written..].map(entry => entry.event)
+  for event in news { @check_fright(event, now) }
   for cat in Cat.all {
     if (@place(cat, now - 1) is :indoors) != (@place(cat, now) is :indoors) {
       expect not @locked.has((cat, now / 60 % 24))
@@ -103,13 +111,41 @@ fn Onlooker.watch_minute(edit self) {
     }
 
     if now % 1440 == 0 {
-      @check_change(cat, rounds[Int(cat)], now)
+      @check_change(cat, rounds[Int(cat)], now, news)
     } else {
       expect @street.round(cat) == rounds[Int(cat)]
     }
 
+    @check_company(cat, now)
     @watch_kitchen(cat, now)
   }
+}
+
+fn Onlooker.check_fright(edit self, event: Event, now: Int) {
+  if event is :standoff(winner, loser, garden) {
+    expect winner != loser and not @is_scared(winner, now) and not @is_scared(loser, now)
+    expect @place(winner, now) == :garden(garden) and @place(loser, now) == :garden(garden)
+    @frights[Int(loser)].push(Fright { at: now, contact: :meeting, rival: winner })
+  }
+
+  if event is :turned_back(cat, rival, garden) {
+    expect cat != rival and not @is_scared(cat, now)
+    expect @place(cat, now) == :garden(garden) and @place(cat, now - 1) != :garden(garden)
+    expect @places.last_items(cat.caution).any(places => places[Int(rival)] == :garden(garden))
+    @frights[Int(cat)].push(Fright { at: now, contact: :scent, rival })
+  }
+}
+
+fn Onlooker.is_scared(self, cat: Cat, now: Int) -> Bool {
+  @frights[Int(cat)].last() is some(fright) and now < fright.at + 30
+}
+
+// No standoff is left out of the diary, so of two cats in one garden, one is running from
+// something.
+fn Onlooker.check_company(self, cat: Cat, now: Int) {
+  here = @place(cat, now)
+  if here is not :garden(_) or @is_scared(cat, now) { return }
+  expect Cat.all.all(other => other == cat or @place(other, now) != here or @is_scared(other, now))
 }
 
 fn Onlooker.watch_kitchen(edit self, cat: Cat, now: Int) {
@@ -129,44 +165,39 @@ fn Onlooker.watch_kitchen(edit self, cat: Cat, now: Int) {
 
 fn Onlooker.place(self, cat: Cat, minute: Int) -> Place { @places[minute][Int(cat)] }
 
-// Whether the cat was in a garden that another cat was in, or had been in for the last four hours.
-fn Onlooker.met_or_smelled(self, cat: Cat, minute: Int) -> Bool {
-  here = @place(cat, minute)
-  here is :garden(_) and @places[max(minute - 240, 0)..minute + 1].any(places => {
-    Cat.all.any(other => other != cat and places[Int(other)] == here)
-  })
-}
-
-// A round changes at midnight, and only in ways that the day just gone accounts for.
-fn Onlooker.check_change(self, cat: Cat, before: Round, now: Int) {
+// A round changes only in ways that the day just gone accounts for. The diary has one line for each
+// change, which gives a real cause.
+fn Onlooker.check_change(self, cat: Cat, before: Round, midnight: Int, news: [Event]) {
   after = @street.round(cat)
   for meal in Meal.all {
     eaten = @kitchens[Int(cat)].eaten.first_where(serving => serving.meal == meal)
     expect after.mealtime(meal) == (eaten?.hour else before.mealtime(meal))
   }
 
+  var lines = Deque.of(
+    news.filter(event => event is :shifted(who, _) and who == cat).map(event => event.words())
+  )
   for outing in Outing.all {
     if outing.follows is some(meal) and after.mealtime(meal) != before.mealtime(meal) {
-      expect after.start(outing) == after.mealtime(meal) + 1
+      hour = after.mealtime(meal)
+      expect after.start(outing) == hour + 1
+      expect lines.pop_front() == "{cat.title} now expects {meal.name} at {hour.zero_pad(2)}:00."
     } else if after.start(outing) != before.start(outing) {
-      expect yesterday(now, before.start(outing), before.end(outing))
-        .any(at => @met_or_smelled(cat, at))
+      line = lines.pop_front() else panic("the diary leaves out a change")
+      move = "{cat.title} moves the {outing.title} to {after.start(outing).zero_pad(2)}:00"
+      began = midnight - 1440 + before.start(outing) * 60
+      expect @frights[Int(cat)].any(fright => {
+        cause = if fright.contact == :scent { "smelling" } else { "meeting" }
+        began <= fright.at < began + 120 and line == "{move} after {cause} {fright.rival.title}."
+      })
     }
   }
-}
 
-// The minutes between two hours of the day that has just ended.
-fn yesterday(midnight: Int, from: Int, to: Int) -> List<Int> {
-  List.filled_by((to - from) * 60, index => midnight - 1440 + from * 60 + index)
+  expect lines.is_empty()
 }
 
 fn Onlooker.check_diary(self) {
   expect @street.diary.filter(entry => entry.event is :went_hungry(_, _)) == @wasted_meals
-  for entry in @street.diary {
-    :standoff(one, other, garden) = entry.event else continue
-    expect one != other
-    expect @place(one, entry.at) == :garden(garden) and @place(other, entry.at) == :garden(garden)
-  }
 }
 
 // Checks each of the last 24 hours, counting the one that's under way.
