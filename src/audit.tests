@@ -51,6 +51,8 @@ type Onlooker {
   kitchens: List<Kitchen>,
   wasted_meals: List<Entry> = [],
   frights: List<List<Fright>> = List.filled(6, []),
+  minutes_at_haunt: [Int; 6] = [0; 6],
+  missed_outings: List<Entry> = [],
 }
 
 fn Onlooker.new() -> Onlooker {
@@ -118,6 +120,7 @@ fn Onlooker.watch_minute(edit self) {
 
     @check_company(cat, now)
     @watch_kitchen(cat, now)
+    for outing in Outing.all { @watch_outing(cat, outing, now) }
   }
 }
 
@@ -146,6 +149,19 @@ fn Onlooker.check_company(self, cat: Cat, now: Int) {
   here = @place(cat, now)
   if here is not :garden(_) or @is_scared(cat, now) { return }
   expect Cat.all.all(other => other == cat or @place(other, now) != here or @is_scared(other, now))
+}
+
+// Time at the haunt counts unless the cat is scared, isn't due out yet or should have left for
+// home.
+fn Onlooker.watch_outing(edit self, cat: Cat, outing: Outing, now: Int) {
+  minute = now % 1440 - @street.round(cat).start(outing) * 60
+  haunt = cat.haunt(outing)
+  way_home = 5 * (Int(haunt) - Int(cat.home)).abs() + 8
+  is_there = @place(cat, now) == :garden(haunt) and not @is_scared(cat, now)
+  if is_there and cat.dawdle <= minute < 120 - way_home { @minutes_at_haunt[Int(cat)] += 1 }
+  if minute == 119 and replace(edit @minutes_at_haunt[Int(cat)], 0) < 15 {
+    @missed_outings.push(Entry { at: now, event: :missed_outing(cat, outing) })
+  }
 }
 
 fn Onlooker.watch_kitchen(edit self, cat: Cat, now: Int) {
@@ -198,6 +214,7 @@ fn Onlooker.check_change(self, cat: Cat, before: Round, midnight: Int, news: [Ev
 
 fn Onlooker.check_diary(self) {
   expect @street.diary.filter(entry => entry.event is :went_hungry(_, _)) == @wasted_meals
+  expect @street.diary.filter(entry => entry.event is :missed_outing(_, _)) == @missed_outings
 }
 
 // Checks each of the last 24 hours, counting the one that's under way.
@@ -212,6 +229,13 @@ fn Onlooker.check_timetable(self) {
       expect slot.had_standoff == @street.diary.any(entry => {
         entry.at / 60 == hour and entry.event is :standoff(_, _, place) and place == garden
       })
+
+      expect slot.was_missed_by == Cat.all.map(cat => @missed_outings.any(entry => {
+        entry.at / 60 == hour
+          and entry.event is :missed_outing(who, outing)
+          and who == cat
+          and cat.haunt(outing) == garden
+      }))
     }
   }
 }

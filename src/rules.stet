@@ -93,7 +93,7 @@ spec fn is_true_demand(before: Street, after: Street, demand: Demand) -> Bool {
   }
 }
 
-// Missed outings and meals are left to the audit.
+// That a missed outing or meal really was missed is only tested, by the audit.
 spec fn is_true(before: Street, after: Street, event: Event) -> Bool {
   match event {
     :standoff(winner, loser, garden) =>
@@ -209,6 +209,29 @@ spec fn has_served_what_is_due(street: Street, cat: Cat) -> Bool {
   every meal: Meal {
     if is_due(street, cat, meal) { is_served(street, cat, meal) }
   }
+}
+
+spec fn enjoyed(street: Street, cat: Cat) -> Size { street.activities[Int(cat)].minutes_enjoyed }
+
+// A cat is credited with a minute only while it's at the haunt of the outing that's under
+// way. If it has fewer than 15 when that outing ends, the diary says so.
+spec fn outing_is_judged(before: Street, after: Street, cat: Cat) -> Bool {
+  had = enjoyed(before, cat)
+  has = enjoyed(after, cat)
+  round = after.round(cat)
+  outing = round.outing_at(hour_of(after.now)) else return has == had
+  if after.now % 1440 == (round.start(outing) + 2) * 60 - 1 {
+    has == 0
+      and if had < 15 {
+        after.diary.has(Entry { at: after.now, event: :missed_outing(cat, outing) })
+      }
+  } else {
+    has == had or (has == had + 1 and after.place(cat) == :garden(cat.haunt(outing)))
+  }
+}
+
+spec fn credits_nobody(before: Street, after: Street) -> Bool {
+  every cat: Cat { enjoyed(after, cat) == enjoyed(before, cat) }
 }
 
 // What holds all through the part of a minute in which nobody moves.

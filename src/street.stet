@@ -64,10 +64,13 @@ pub type Street {
   claim every method { marks_are_left_in_person(old self, self) }
   claim every method { cats_invent_no_past(old self, self) }
   claim every method { serves_each_meal_once(old self, self) }
+  claim every method except [tick, react, take_turn, enjoy] { credits_nobody(old self, self) }
 
 pub fn Street.new() -> Street {
   claim result.diary.is_empty() and result.marks.left_at == [[none; 6]; 6]
-  claim every cat: Cat { mind.is_blank(result.minds[Int(cat)], cat) }
+  claim every cat: Cat {
+    mind.is_blank(result.minds[Int(cat)], cat) and enjoyed(result, cat) == 0
+  }
 
   var houses = [House.new(your_cat); 6], minds = [Mind.new(your_cat); 6]
   for at, cat in Cat.all { (houses[at], minds[at]) = (House.new(cat), Mind.new(cat)) }
@@ -110,6 +113,7 @@ pub fn Street.toggle_walkway(edit self, garden: Garden) {
 // Lets one minute pass.
 pub fn Street.tick(edit self) {
   claim @now == old @now + 1
+  claim every cat: Cat { outing_is_judged(old self, self, cat) }
   claim every cat: Cat { has_marked_its_place(self, cat) }
   claim if clock.minute_of_day(@now) == 0 { remembers_only_this_minute(old self, self) }
   claim every cat: Cat { has_served_what_is_due(self, cat) }
@@ -152,22 +156,16 @@ fn Street.move_cats(edit self) {
 fn Street.react(edit self) {
   claim is_reaction(old self, self)
   claim every cat: Cat { has_served_what_is_due(self, cat) }
+  claim every cat: Cat { outing_is_judged(old self, self, cat) }
 
-  for cat in Cat.all {
-    invariant is_reaction(old self, self)
-
-    for rival in Cat.all {
-      invariant is_reaction(old self, self)
-
-      spec earlier = self
-      @confront(cat, rival)
-      proof reactions_add_up(old self, earlier, self)
-    }
-  }
-
+  @settle_standoffs()
   for at, cat in Cat.all {
     invariant is_reaction(old self, self)
     invariant every done in Cat.all[..at] { has_served_what_is_due(self, done) }
+    invariant every done in Cat.all[..at] { outing_is_judged(old self, self, done) }
+    invariant every waiting in Cat.all[at..] {
+      enjoyed(self, waiting) == enjoyed(old self, waiting)
+    }
 
     spec earlier = self
     @take_turn(cat)
@@ -175,13 +173,33 @@ fn Street.react(edit self) {
   }
 }
 
+fn Street.settle_standoffs(edit self) {
+  claim is_reaction(old self, self)
+
+  for cat in Cat.all {
+    invariant is_reaction(old self, self) and credits_nobody(old self, self)
+
+    for rival in Cat.all {
+      invariant is_reaction(old self, self) and credits_nobody(old self, self)
+
+      spec earlier = self
+      @confront(cat, rival)
+      proof reactions_add_up(old self, earlier, self)
+    }
+  }
+}
+
 // What a cat does once the standoffs have been settled.
 fn Street.take_turn(edit self, cat: Cat) {
   claim is_reaction(old self, self)
   claim has_served_what_is_due(self, cat)
+  claim outing_is_judged(old self, self, cat)
+  claim every other: Cat {
+    other == cat or enjoyed(self, other) == enjoyed(old self, other)
+  }
 
   for rival in Cat.all {
-    invariant is_reaction(old self, self)
+    invariant is_reaction(old self, self) and credits_nobody(old self, self)
 
     spec earlier = self
     @sniff(cat, rival)
@@ -289,6 +307,10 @@ fn Street.demand(self, cat: Cat) -> Demand {
 // Counts a cat's time at its haunt, and in the outing's last minute says if it had too little.
 fn Street.enjoy(edit self, cat: Cat) {
   claim is_reaction(old self, self)
+  claim outing_is_judged(old self, self, cat)
+  claim every other: Cat {
+    other == cat or enjoyed(self, other) == enjoyed(old self, other)
+  }
 
   outing = @outing(cat) else return
   if @goal(cat) is some(haunt) and @place(cat) == :garden(haunt) {

@@ -194,6 +194,16 @@ test "a cat misses an outing if it's locked in for all of it, but not for half" 
     == ["20:59 Admiral gets no time at the sunny shed on the evening stroll."]
 }
 
+test "an outing needs 15 minutes, and they don't carry over to the next one" {
+  (minutes, is_missed) = each((14, true), (15, false))
+  var street = street_of([])
+  street.activities[Int(Cat.admiral)].minutes_enjoyed = minutes
+  street.run_until(1, 12)
+  night = "01:59 Admiral gets no time at the compost heap on the night prowl."
+  morning = "10:59 Admiral gets no time at the bird table on the morning patrol."
+  expect street.news_of(:admiral) == if is_missed { [night, morning] } else { [morning] }
+}
+
 // Runs whole days, and returns how many troubles each had.
 fn Street.troubles(edit self, days: Size) -> List<Int> {
   var troubles = List<Int>()
