@@ -26,6 +26,7 @@ pub type App {
   pub readonly hour: Hour = 0,
   pub readonly notice: Text? = none,  // It's shown in place of what the cursor is on.
 }
+  claim @timetable.now == @street.now
 
 pub fn App.new() -> App { App { street: Street.new() } }
 

@@ -240,6 +240,31 @@ fn Onlooker.check_timetable(self) {
   }
 }
 
+// Checks what's counted from the last seven finished days, and the day before each hour's latest.
+fn Onlooker.check_week(self) {
+  last_hour = (@places.size - 1) / 60
+  today = last_hour / 24
+  days = List.filled_by(min(today, 7), index => today - 1 - index)
+  expect @timetable.days_watched() == days.size
+  for cat in Cat.all {
+    for garden in Garden.all {
+      for hour in 0..24 {
+        seen = days.count(day => @saw(cat, garden, day * 24 + hour))
+        expect @timetable.days_seen(cat, garden, hour) == seen
+
+        day_before = last_hour - (last_hour - hour).floor_mod(24) - 24
+        expect @timetable.latest(garden, hour, days_earlier: 1)?.has(cat)
+          == if day_before >= 0 { @saw(cat, garden, day_before) } else { none }
+      }
+    }
+  }
+}
+
+// `hour` counts from the start of the game.
+fn Onlooker.saw(self, cat: Cat, garden: Garden, hour: Int) -> Bool {
+  @places[hour * 60..].first_items(60).any(places => places[Int(cat)] == :garden(garden))
+}
+
 fn audit(moves: [Move]) {
   var onlooker = Onlooker.new()
   for move in moves { onlooker.play(move) }
@@ -249,6 +274,7 @@ fn audit(moves: [Move]) {
   for _ in 0..3 { onlooker.play(:wait(500)) }
   onlooker.check_diary()
   onlooker.check_timetable()
+  onlooker.check_week()
 }
 
 test "the rules hold whatever the player does" (moves: List<Move>) { audit(moves.first_items(40)) }

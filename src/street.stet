@@ -54,6 +54,7 @@ pub type Street {
   claim every place in @places {
     if place is :walkway(garden) { @walkways[Int(garden)] }
   }
+  claim every entry in @diary { entry.at <= @now }
   claim every method { passes_no_locked_flap(old self, self) }
   claim every method { cats_take_one_step(old self, self) }
   claim every method except [toggle_flap] { flaps_stay_as_set(old self, self) }
@@ -67,7 +68,7 @@ pub type Street {
   claim every method except [tick, react, take_turn, enjoy] { credits_nobody(old self, self) }
 
 pub fn Street.new() -> Street {
-  claim result.diary.is_empty() and result.marks.left_at == [[none; 6]; 6]
+  claim result.now == 0 and result.diary.is_empty() and result.marks.left_at == [[none; 6]; 6]
   claim every cat: Cat {
     mind.is_blank(result.minds[Int(cat)], cat) and enjoyed(result, cat) == 0
   }

@@ -21,12 +21,75 @@ type Sheet = [[Slot; 24]; 6]
 
 const blank_sheet: Sheet = [[Slot {}; 24]; 6]
 
-pub type Timetable { now: Minute = 0, today: Sheet = blank_sheet, past: Deque<Sheet> = Deque() }
+pub type Timetable {
+  pub readonly now: Minute = 0,
+  today: Sheet = blank_sheet,
+  past: Deque<Sheet> = Deque(),
+}
+  claim @past.size == min(@now / 1440, 7)
 
 pub fn Timetable.new() -> Timetable { Timetable {} }
 
-// Call this once for each of the street's minutes.
+// Each slot has gained a minute for every cat that's in its garden in its hour, and no others.
+// `cats` is how many have been counted so far.
+spec fn counts_true_minutes(before: Sheet, after: Sheet, street: Street, cats: Int) -> Bool {
+  every garden: Garden {
+    every hour: Hour {
+      every cat: Cat {
+        is_there =
+          Int(cat) < cats and hour == hour_of(street.now) and street.place(cat) == :garden(garden)
+        after[Int(garden)][hour].minutes[Int(cat)]
+          == before[Int(garden)][hour].minutes[Int(cat)] + if is_there { 1 } else { 0 }
+      }
+    }
+  }
+}
+
+// A slot is newly marked only in its own hour, for something that the diary has in this minute.
+spec fn adds_only_true_marks(before: Sheet, after: Sheet, street: Street) -> Bool {
+  every garden: Garden {
+    every hour: Hour {
+      (was, slot) = (before[Int(garden)][hour], after[Int(garden)][hour])
+      is_now = hour == hour_of(street.now)
+      (slot.had_standoff == was.had_standoff or (is_now and reports_standoff(street, garden)))
+        and every cat: Cat {
+          slot.was_missed_by[Int(cat)] == was.was_missed_by[Int(cat)]
+            or (is_now and reports_missed(street, cat, garden))
+        }
+    }
+  }
+}
+
+spec fn reports_standoff(street: Street, garden: Garden) -> Bool {
+  any entry in street.diary {
+    entry.at == street.now and entry.event is :standoff(_, _, place) and place == garden
+  }
+}
+
+spec fn reports_missed(street: Street, cat: Cat, garden: Garden) -> Bool {
+  any entry in street.diary {
+    entry.at == street.now
+      and entry.event is :missed_outing(who, outing)
+      and who == cat
+      and cat.haunt(outing) == garden
+  }
+}
+
 pub fn Timetable.observe(edit self, street: Street) {
+  // No minute is skipped, or counted twice.
+  proved require street.now == @now + 1
+  claim @now == street.now
+
+  // At midnight the day's sheet is filed as it stands, and a blank one is begun.
+  spec is_midnight = street.now % 1440 == 0
+  spec sheet = if is_midnight { blank_sheet } else { old @today }
+  claim counts_true_minutes(sheet, @today, street, 6)
+  claim adds_only_true_marks(sheet, @today, street)
+  claim if not is_midnight { @past.items() == (old @past).items() }
+  claim if is_midnight {
+    @past.items() == ((old @past).items() + [old @today]).last_items(7)
+  }
+
   if day_of(street.now) != day_of(@now) {
     @past.push_back(replace(edit @today, blank_sheet))
     if @past.size > days_kept { _ = @past.pop_front() }
@@ -34,11 +97,15 @@ pub fn Timetable.observe(edit self, street: Street) {
 
   @now = street.now
   hour = hour_of(@now)
-  for cat in Cat.all {
+  for at, cat in Cat.all {
+    invariant counts_true_minutes(sheet, @today, street, at)
+
     if street.place(cat) is :garden(garden) { @today[Int(garden)][hour].minutes[Int(cat)] += 1 }
   }
 
   for entry in reverse street.diary {
+    invariant counts_true_minutes(sheet, @today, street, 6)
+
     if entry.at < @now { break }
     if entry.event is :standoff(_, _, garden) { @today[Int(garden)][hour].had_standoff = true }
     if entry.event is :missed_outing(cat, outing) {
