@@ -21,7 +21,10 @@ pub fn draw(edit frame: Frame, app: App) {
     label = "{cat.home.number()} {cat.home.name}"
     frame.put(0, row, label, if cat == app.cat { palette.chosen } else { palette.plain })
     for hour in 0..hours_per_day {
-      frame.put_row(column_of(hour), row, slot_runs(app, cat.home, hour))
+      // Each run is one cell. put_row would drop the blank ones, and the red or the cursor on them.
+      for offset, run in slot_runs(app, cat.home, hour) {
+        frame.put(column_of(hour) + offset, row, run.text, run.style)
+      }
     }
   }
 

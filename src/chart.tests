@@ -1,0 +1,66 @@
+// Reads the drawn timetable back, and compares it with the record that the audit checks.
+import ./timetable { Slot }
+
+// A row's cells, each with one character.
+fn cells_of(row: [Run]) -> List<Run> {
+  row.flat_map(run => run.text.char_list().map(char => Run { text: "{char}", style: run.style }))
+}
+
+// What the help says that a slot looks like.
+fn lettering(slot: Slot) -> Text {
+  var text = ""
+  for index, minutes in slot.minutes {
+    if minutes > 0 {
+      text.push(if minutes >= 20 { "ABCDEF"[index] } else { "abcdef"[index] })
+    }
+  }
+
+  text.add("!".repeat(slot.was_missed_by.count(is_missed => is_missed)))
+  if text.is_empty() { "·" } else if text.size > 3 { "{text[..2]}+" } else { text }
+}
+
+// Returns the text of every slot.
+fn check_drawing(app: App) -> List<Text> {
+  var frame = Frame.new((80, height)), texts = List<Text>()
+  draw(edit frame, app)
+  for garden in Garden.all {
+    row = cells_of(frame.runs()[Int(garden) + 1])
+    for hour in 0..24 {
+      slot = app.timetable.latest(garden, hour) else panic("a watched hour is missing")
+      day_before = app.timetable.latest(garden, hour, days_earlier: 1) else Slot {}
+      cells = row[8 + 3 * hour..].first_items(3)
+      text = cells.map(cell => cell.text).join("")
+      expect text.trim() == lettering(slot)
+      texts.push(text)
+      for cell in cells {
+        expect (cell.style.background == palette.standoff) == slot.had_standoff
+        if "abcdef".find_bytes(cell.text.lower_ascii()) is some(index) {
+          expect cell.style.bold == (day_before.minutes[index] > 0)
+        }
+      }
+    }
+  }
+
+  texts
+}
+
+test "every slot is drawn as it's recorded, even on a crowded street" {
+  var app = App.new(), texts = List<Text>()
+  app.move_cursor(houses: 1, hours: 8)
+  app.toggle_flap()  // This makes Duchess late, and one slot too full for its three columns.
+  for _ in 0..4 {
+    app.skip_to_tomorrow()
+    texts.append(check_drawing(app))
+  }
+
+  for sign in ["!", "A", "a", "+"] { expect texts.any(text => text.contains(sign)) }
+}
+
+test "the cursor fills its slot, even one that hasn't been watched yet" {
+  var app = App.new(), frame = Frame.new((80, height))
+  app.move_cursor(houses: 1, hours: 5)
+  draw(edit frame, app)
+  row = cells_of(frame.runs()[Int(Garden.pond) + 1])
+  expect row.find_last_where(cell => cell.style.reverse) == 8 + 3 * 5 + 2
+  expect row[8..].count(cell => cell.style.reverse) == 3
+}
