@@ -4,7 +4,7 @@
 import random
 import ./cast { Cat, Garden, Meal, Outing }
 import ./clock { Hour }
-import ./diary { Entry, Event }
+import ./diary { Demand, Entry, Event }
 import ./mind { Contact, Serving }
 import ./round { Round }
 import ./street { Place, Street }
@@ -53,6 +53,7 @@ type Onlooker {
   frights: List<List<Fright>> = List.filled(6, []),
   minutes_at_haunt: [Int; 6] = [0; 6],
   missed_outings: List<Entry> = [],
+  last_demand: (Int, Demand)? = none,
 }
 
 fn Onlooker.new() -> Onlooker {
@@ -105,7 +106,15 @@ fn Onlooker.watch_minute(edit self) {
   @places.push(@street.places)
   expect @street.diary[written..].all(entry => entry.at == now)
   news = @street.diary[written..].map(entry => entry.event)
-  for event in news { @check_fright(event, now) }
+  for event in news {
+    if event is :asked(demand) { @check_demand(demand, now) } else { @check_fright(event, now) }
+  }
+
+  if (@place(:clem, now - 1) is :indoors) != (@place(:clem, now) is :indoors) {
+    (asked_at, demand) = @last_demand.take() else panic("Clem used her flap without asking")
+    expect now >= asked_at + 3 and demand.is_to_go_out() == (@place(:clem, now) is not :indoors)
+  }
+
   for cat in Cat.all {
     if (@place(cat, now - 1) is :indoors) != (@place(cat, now) is :indoors) {
       expect not @locked.has((cat, now / 60 % 24))
@@ -136,6 +145,27 @@ fn Onlooker.check_fright(edit self, event: Event, now: Int) {
     expect @place(cat, now) == :garden(garden) and @place(cat, now - 1) != :garden(garden)
     expect @places.last_items(cat.caution).any(places => places[Int(rival)] == :garden(garden))
     @frights[Int(cat)].push(Fright { at: now, contact: :scent, rival })
+  }
+}
+
+// The reason that a demand will be given is the real one.
+fn Onlooker.check_demand(edit self, demand: Demand, now: Int) {
+  @last_demand = (now, demand)
+  last_fright = @frights[Int(Cat.clem)].last()
+  round = @street.round(:clem)
+  expect @is_scared(:clem, now) == (demand is :take_refuge(_))
+  match demand {
+    :set_out(outing, start) => {
+      began = now - now % 1440 + start * 60
+      expect start == round.start(outing) and began <= now < began + 120
+      expect (last_fright?.at else -1) < began
+    }
+    :come_home(outing, start) =>
+      expect start == round.start(outing) and 90 <= now % 1440 - start * 60 < 150
+    :take_refuge(scare) | :try_again(scare) => {
+      expect last_fright == Fright { at: scare.at, contact: scare.contact, rival: scare.rival }
+      expect now < scare.at + 120 and @place(scare.rival, scare.rival_at) == :garden(scare.garden)
+    }
   }
 }
 
@@ -279,9 +309,10 @@ fn audit(moves: [Move]) {
 
 test "the rules hold whatever the player does" (moves: List<Move>) { audit(moves.first_items(40)) }
 
-test "the rules hold through a month of meddling" {
-  var rng = random.new(each(1..=3)), moves = List<Move>()
-  for _ in 0..150 {
+// There are about five turns to a day.
+fn meddling(seed: u64, turns: Size) -> List<Move> {
+  var rng = random.new(seed), moves = List<Move>()
+  for _ in 0..turns {
     cat = Cat.all[rng.below(6)]
     meal = Meal.all[rng.below(2)]
     moves.push(:flap(cat, rng.below(24)))
@@ -290,5 +321,12 @@ test "the rules hold through a month of meddling" {
     moves.push(:wait(rng.below(600)))
   }
 
-  audit(moves)
+  moves
+}
+
+test "the rules hold through a month of meddling" { audit(meddling(each(1, 2, 3), turns: 150)) }
+
+// Generated moves make short games. Run this with `--for` to search longer ones.
+test "the rules hold through any ten days of meddling" (seed: u64) {
+  audit(meddling(seed, turns: 50))
 }

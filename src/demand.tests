@@ -1,4 +1,5 @@
 import ./app { App }
+import ./mind { Encounter }
 
 fn after_days(days: Size) -> App {
   var app = App.new()
@@ -45,4 +46,52 @@ test "a demand that's always refused is never explained" {
   app.toggle_flap()  // Or she'd be locked out, and wouldn't have to ask at midnight.
   for _ in 0..6 { app.skip_to_tomorrow() }
   expect explained(app, day: 6).first() == "00:06 Clem wants out. Who knows why?"
+}
+
+test "each kind of demand has its own guess and reason, which name what really happened" {
+  scent = Encounter {
+    contact: :scent,
+    at: 1274,
+    garden: :pond,
+    rival: :eric,
+    rival_at: 1250,
+    backed_off: true,
+  }
+
+  demands: List<Demand> = [
+    :set_out(:morning, 8),
+    :come_home(:evening, 19),
+    :take_refuge(scent),
+    :take_refuge(Encounter { ..scent, contact: :meeting, rival_at: 1274 }),
+    :try_again(scent),
+  ]
+  expect demands.map(demand => (guess(demand), reason(demand))) == [
+    ("Something to do with the pond?", "It's her turn at the pond."),
+    ("Something to do with the catmint?", "Her turn at the catmint is over."),
+    ("Something to do with Eric?", "She smelled Eric, who uses the pond at 20:00."),
+    ("Something to do with Eric?", "She met Eric, who uses the pond at 21:00."),
+    ("Something to do with Eric?", "She hopes that Eric has left the pond."),
+  ]
+}
+
+test "an explanation fades as the days that bore it out leave the timetable" {
+  scare = Encounter {
+    contact: :meeting,
+    at: 20,
+    garden: :heap,
+    rival: :admiral,
+    rival_at: 20,
+    backed_off: true,
+  }
+
+  var app = App.new(), insights = List<Insight>()
+  app.move_cursor(houses: -2, hours: 0)
+  for day in 1..=9 {
+    if day == 3 { app.toggle_flap() }  // From now on Admiral is shut in for that hour.
+    app.skip_to_tomorrow()
+    insights.push(insight(:take_refuge(scare), app.timetable))
+  }
+
+  expect insights
+    == [:guess, :certain, :certain, :certain, :certain, :certain, :certain, :guess, :mystery]
 }

@@ -125,7 +125,12 @@ pub fn Timetable.latest(self, garden: Garden, hour: Hour, days_earlier: Size = 0
 
 pub fn Timetable.days_watched(self) -> Size { @past.size }
 
-pub fn Timetable.covers(self, at: Minute) -> Bool { day_of(at) >= day_of(@now) - @past.size }
+// Whether that minute's day is today, or one of the finished days that are kept.
+pub fn Timetable.covers(self, at: Minute) -> Bool {
+  claim result == (@now / 1440 - at / 1440 <= 7)
+
+  day_of(at) >= day_of(@now) - @past.size
+}
 
 // On how many of the finished days the cat was in the garden, in any of the hours from `first`.
 pub fn Timetable.days_seen(self, cat: Cat, garden: Garden, first: Int, hours: Size = 1) -> Size {

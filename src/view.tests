@@ -5,6 +5,7 @@ const up = "\x1b[A"
 const down = "\x1b[B"
 const right = "\x1b[C"
 const left = "\x1b[D"
+const home = "\x1b[H"
 
 // The line of the screen that begins with this label.
 fn row(screen: Str, label: Str) -> Text {
@@ -137,8 +138,23 @@ test "c lists your cat's demands, and d shows the whole diary" {
   )
   expect not demands.contains("Standoff")
   expect player.press("d").contains("Standoff")
-  expect player.press("\x1b[H").contains("1 08:09 Standoff by the pond: Duchess sees off Eric.")
+  expect player.press(home).contains("1 08:09 Standoff by the pond: Duchess sees off Eric.")
   expect player.press("d").contains("3 Clem (you)")
+}
+
+test "a demand loses its explanation when its day drops off the timetable" {
+  // She meets Admiral on the first evening, and he goes on using the shed at that hour.
+  var player = Player.new()
+  player.session.resize((80, 60))
+  _ = player.press("n".repeat(7) + "d")
+  expect row(player.press(home), "1 19:21 Clem").contains("wants in. She met Admiral, who uses")
+  _ = player.press("n")
+  expect row(player.press(home), "1 19:21 Clem").trim() == "1 19:21 Clem wants in."
+
+  // The page of her demands now begins with the second day, whose demands are still explained.
+  _ = player.press("c")
+  first = player.press(home).lines()[2 + chart.height]
+  expect first.starts_with("2 00:06 Clem wants out. It's her turn at the bird table.")
 }
 
 test "the title bar charts each day's troubles, and says how they're going" {
