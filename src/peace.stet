@@ -28,6 +28,10 @@ pub type Outlook = too_soon | worsening | stuck | settling | calm(days: Size) | 
 
 // Compares the last finished day with the three before it. Up to a quarter either way is no change.
 pub fn outlook(days: [Tally]) -> Outlook {
+  claim (result == :peace)
+    == (days.size >= 3
+      and every at in days.size - 3..days.size { days[at].standoffs == 0 and days[at].missed == 0 })
+
   last = days.last() else return :too_soon
   calm_days = days.size - (days.find_last_where(day => day.troubles() > 0).map(at => at + 1) else 0)
   if calm_days >= calm_days_needed { return :peace }
