@@ -103,4 +103,5 @@ test "of two cats in a garden, exactly one gives way" {
   }
 }
 
+expect Cat.all.all(cat => 10 <= cat.caution <= 45)
 expect Cat.clem.gives_way_to(:eric, :pond) and Cat.eric.gives_way_to(:clem, :shed)

@@ -95,3 +95,12 @@ test "an explanation fades as the days that bore it out leave the timetable" {
   expect insights
     == [:guess, :certain, :certain, :certain, :certain, :certain, :certain, :guess, :mystery]
 }
+
+test "a turn that your cat takes only in its second hour is still explained" {
+  var app = App.new()
+  app.move_cursor(houses: 0, hours: 1)
+  app.toggle_flap()  // It's still locked for the first hour of her night prowl.
+  app.skip_to_tomorrow()
+  expect app.timetable.days_seen(:clem, :birds, 0) == 0
+  expect insight(:set_out(:night, 0), app.timetable) == :guess
+}

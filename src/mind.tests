@@ -87,3 +87,38 @@ test "a cat that's beaten at every hour tries the old one again after a few days
 
   expect starts == [8, 10, 10, 10, 10, 8]
 }
+
+test "a cat remembers 14 days, counting today" {
+  (quiet_days, start) = each((12, 10), (13, 9))
+  var mind = Mind.new(:clem)
+  mind.notice(:encounter(with_eric(:meeting, 9, backed_off: false)))
+  for _ in 0..=quiet_days { expect mind.sleep_on_it().is_empty() }
+  mind.notice(:encounter(with_eric(:meeting, 8, backed_off: true)))
+  expect mind.sleep_on_it().size == 1 and mind.round.start(:morning) == start
+}
+
+test "one fright is enough in an hour that the cat has had to fight for, but not after a mere sniff" {
+  (earlier, moves) = each((Contact.meeting, true), (Contact.scent, false))
+  var mind = Mind.new(:clem)
+  mind.notice(:encounter(with_eric(earlier, 8, backed_off: false)))
+  expect mind.sleep_on_it().is_empty()
+  mind.notice(:encounter(with_eric(:scent, 8, backed_off: true)))
+  expect mind.sleep_on_it().is_empty() != moves
+}
+
+test "frights from a mark that was left before the outing's hours don't move it" {
+  var mind = Mind.new(:clem)
+  stale = Encounter { ..with_eric(:scent, 8, backed_off: true), rival_at: 7 * 60 + 50 }
+  for _ in 0..30 {
+    mind.notice(:encounter(stale))
+    expect mind.sleep_on_it().is_empty()
+  }
+}
+
+test "a move is put down to the worst thing that happened on the outing" {
+  var mind = Mind.new(:clem)
+  (fright, lost) =
+    (with_eric(:scent, 8, backed_off: true), with_eric(:meeting, 8, backed_off: true))
+  for it in [fright, lost, fright] { mind.notice(:encounter(it)) }
+  expect mind.sleep_on_it() == [:outing(:morning, 9, lost)]
+}

@@ -137,6 +137,15 @@ test "a cat turns back from a bolder cat's fresh mark, but not from one that has
   })
 }
 
+test "Clem turns back from a mark that's under 45 minutes old" {
+  (age, turns_back) = each((44, true), (45, false))
+  var street = street_of([:clem])
+  street.run_until(1, 8, 13)  // She's about to reach the pond.
+  street.marks.leave(:pond, :eric, street.now + 1 - age)
+  street.tick()
+  expect street.place(:clem) == :garden(:pond) and street.is_scared(:clem) == turns_back
+}
+
 test "two cats that want one garden learn to use it at different hours" {
   var street = street_of([:admiral, :biscuit])
   expect street.move_meal(:biscuit, :supper, 18)  // Now all of their outings clash.
