@@ -99,6 +99,14 @@ test "f unlocks the flap at the cursor's hour, and the cat goes out" {
   expect player.wait(1).lines()[4].contains("=^C^=")
 }
 
+test "f locks the flap of the house at the cursor, and no other" {
+  var player = Player.new()
+  screen = player.press(up + right + "f")
+  expect screen.contains("Biscuit's flap is locked from 01:00 to 02:00 every day.")
+  expect row(screen, "B flap").starts_with("B flap  [ ][x][ ]")
+  expect row(player.press(up), "A flap").starts_with("A flap  [ ][ ][ ]")
+}
+
 test "m moves whichever meal can be served at the cursor's hour" {
   var player = Player.new()
   expect player.press("m").contains("breakfast from 05:00 to 10:00, and supper from 15:00 to 19:00")
@@ -128,6 +136,12 @@ test "o answers your cat, wherever the cursor is" {
 test "the last day's demands are arrows under the timetable" {
   var player = Player.new()
   expect row(player.press("nnn"), "C asks").words().list() == ["C", "asks", "↓", "↕4", "↑↓", "↑↓↑↓"]
+}
+
+test "yesterday's arrows go when their hour comes round again" {
+  var player = Player.new()
+  expect row(player.wait(10), "C asks").starts_with("C asks  ↑")
+  expect row(player.press("n"), "C asks").starts_with("C asks     ")
 }
 
 test "c lists your cat's demands, and d shows the whole diary" {
@@ -162,6 +176,9 @@ test "the title bar charts each day's troubles, and says how they're going" {
   expect row(player.press("n"), "Out").contains("Troubles █ 25, too soon to say")
   expect row(player.press("nn"), "Out").contains("Troubles █▄▂ 6, settling")
   expect row(player.press("nnnn"), "Out").contains("6, not settling")
+
+  shut_in = up + ("f" + right).repeat(24)
+  expect row(player.press(shut_in.repeat(3) + "n"), "Out").contains("getting worse")
 }
 
 test "the game can be won from the keyboard, and stops to say so" {
@@ -176,10 +193,11 @@ test "the game can be won from the keyboard, and stops to say so" {
   open_up = left + left + ("f" + right).repeat(8) + left.repeat(6)
   _ = player.press(open_up + down + open_up + "w" + down + "w")
   expect row(player.press("nnn"), "Out").contains("calm day 1 of 3")
-  screen = player.press("nn")
+  screen = player.press("dnn")  // It's announced on the street, whichever page was showing.
   expect screen.contains("Peace has settled on the street, after 8 days.")
   expect screen.contains("paused") and screen.contains("at peace")
   expect player.press(" n").contains("Day 10  00:00 >")
+  expect player.press("n".repeat(10)).contains("Day 20  00:00 >")
 }
 
 test "the help fits on the screen, and time waits for it" {
