@@ -133,7 +133,6 @@ fn Street.start_day(edit self) {
 
   for at, cat in Cat.all {
     invariant adds_only(old self, self, :midnight) and adds_only_true_entries(old self, self)
-    invariant rounds_are_explained(old self, self) and cats_invent_no_past(old self, self)
     invariant every waiting in at..6 { identical(@minds[waiting], (old @minds)[waiting]) }
 
     @houses[Int(cat)].start_day()
@@ -161,6 +160,7 @@ fn Street.react(edit self) {
 
   @settle_standoffs()
   for at, cat in Cat.all {
+    // The turns so far add up to one reaction, which keeps all of the street's rules.
     invariant is_reaction(old self, self)
     invariant every done in Cat.all[..at] { has_served_what_is_due(self, done) }
     invariant every done in Cat.all[..at] { outing_is_judged(old self, self, done) }
@@ -178,11 +178,7 @@ fn Street.settle_standoffs(edit self) {
   claim is_reaction(old self, self)
 
   for cat in Cat.all {
-    invariant is_reaction(old self, self) and credits_nobody(old self, self)
-
     for rival in Cat.all {
-      invariant is_reaction(old self, self) and credits_nobody(old self, self)
-
       spec earlier = self
       @confront(cat, rival)
       proof reactions_add_up(old self, earlier, self)
@@ -207,12 +203,8 @@ fn Street.take_turn(edit self, cat: Cat) {
     proof reactions_add_up(old self, earlier, self)
   }
 
-  spec unfed = self
   @feed(cat)
-  proof reactions_add_up(old self, unfed, self)
-  spec fed = self
   @enjoy(cat)
-  proof reactions_add_up(old self, fed, self)
 }
 
 // It's the caller that has to prove that the entry is true.

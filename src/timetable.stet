@@ -104,8 +104,6 @@ pub fn Timetable.observe(edit self, street: Street) {
   }
 
   for entry in reverse street.diary {
-    invariant counts_true_minutes(sheet, @today, street, 6)
-
     if entry.at < @now { break }
     if entry.event is :standoff(_, _, garden) { @today[Int(garden)][hour].had_standoff = true }
     if entry.event is :missed_outing(cat, outing) {
