@@ -104,9 +104,9 @@ pub spec fn invents_no_past(before: Mind, after: Mind) -> Bool {
   }
 }
 
-// Nothing has changed but what it remembers of today.
+// Nothing has changed, except that it may remember more of today.
 pub spec fn has_only_noticed(before: Mind, after: Mind) -> Bool {
-  identical(after, Mind { ..before, today: after.today })
+  identical(after, Mind { ..before, today: after.today }) and before.today.is_prefix_of(after.today)
 }
 
 pub spec fn is_blank(mind: Mind, cat: Cat) -> Bool {

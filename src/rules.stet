@@ -205,6 +205,20 @@ spec fn serves_each_meal_once(before: Street, after: Street) -> Bool {
   }
 }
 
+// Food that's served, or was in the bowl, is there now, has been eaten, or is in the diary as
+// missed.
+spec fn no_food_vanishes(before: Street, after: Street) -> Bool {
+  every cat: Cat {
+    every serving: Serving {
+      if is_on_offer(before, after, cat, serving) {
+        after.houses[Int(cat)].bowl == serving
+          or after.minds[Int(cat)].today.has(:meal(serving))
+          or after.diary.has(Entry { at: after.now, event: :went_hungry(cat, serving.meal) })
+      }
+    }
+  }
+}
+
 spec fn has_served_what_is_due(street: Street, cat: Cat) -> Bool {
   every meal: Meal {
     if is_due(street, cat, meal) { is_served(street, cat, meal) }
@@ -252,6 +266,7 @@ spec fn is_reaction(before: Street, after: Street) -> Bool {
     and scares_are_real(before, after)
     and remembers_only_what_happened(before, after)
     and serves_each_meal_once(before, after)
+    and no_food_vanishes(before, after)
 }
 
 proof fn reactions_add_up(first: Street, second: Street, third: Street) {

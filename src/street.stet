@@ -65,6 +65,7 @@ pub type Street {
   claim every method { marks_are_left_in_person(old self, self) }
   claim every method { cats_invent_no_past(old self, self) }
   claim every method { serves_each_meal_once(old self, self) }
+  claim every method { no_food_vanishes(old self, self) }
   claim every method except [tick, react, take_turn, enjoy] { credits_nobody(old self, self) }
 
 pub fn Street.new() -> Street {
