@@ -16,13 +16,14 @@
 ## Other rules that a player would notice
 - The street is the same in every game, and nothing in it is random. Clem's and Duchess's flaps start locked from 22:00 to 06:00.
 - A cat has three outings of two hours, each to a garden of its own choosing that never changes. They begin at midnight, and an hour after each meal. It can put one off by up to two hours.
-- Rounds change at midnight. One lost standoff, or about two days of frights from a scent, makes a cat look for a calmer hour. Winning never does.
+- Rounds change at midnight. One lost standoff, or about two days of frights from a scent, makes a cat look for a calmer hour. Winning never does by itself, but one fright is enough in an hour that the cat has had to fight for.
+- A fright counts against the hour in which the mark was left. So frights from a mark that's older than the outing don't move it.
 - A cat remembers 14 days, and the last four more sharply. So one that's beaten at every hour tries an old one again after a few days.
 - A cat learns a new mealtime by eating that meal once, and then drops any delay of the outing after it.
-- A meal that's moved to an hour already past is served at once, unless it has been served that day. Food is missed if it's still there at the next meal or at midnight.
+- A meal that's moved to an hour already past is served at once, unless it has been served that day, and the cat learns the hour at which it really came. Food is missed if it's still there at the next meal or at midnight.
 - The cats have a pecking order, and each is bolder in its own garden. One that backs off runs for home, stops for nobody, and may try again after half an hour.
 - A mark fades in four hours. A cat turns back only from a bolder cat's, and only if it's fresher than 10 to 45 minutes, depending on the cat. That isn't counted as trouble.
-- An outing is missed unless the cat has 15 minutes in peace at the garden that it set out for.
+- An outing is missed unless the cat has 15 minutes in peace at the garden that it set out for. Time doesn't count while it's scared or should be on its way home, but a standoff that it wins does.
 - A cat uses only its own flap, and waits there for three minutes even if it's open. Each time Clem does, that's a demand.
 - A demand is explained only by what the timetable has seen in the last seven finished days. So one that's always refused stays a mystery, and older ones lose their explanations.
 - Cats on a walkway don't meet, mark or sniff. There can't be one at either end of the row, and one can't be taken down under a cat.

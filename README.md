@@ -29,20 +29,39 @@ The timetable has a row for each garden and a column for each hour. A capital is
 
 ## What's proved
 These hold for every minute that passes, and for every change that the player makes.
-- **No cat passes a locked flap,** in or out.
-- **Every standoff in the diary names two different cats that were in its garden in its minute.**
-- **A cat changes its round only because of what it remembers of the day.** A mealtime changes only to the hour of a meal that it remembers. An outing moves only if the meal before it has moved, or if the cat remembers a scent or a meeting from the hours of that outing.
-- A cat remembers a meeting only if both cats were in that garden, a scent only if it was in a garden that had that mark, and a meal only if it was indoors.
+- **No cat passes a locked flap,** in or out. A cat goes in and out only by its own garden, and outdoors it steps no further than next door. A flap's hours change only when that hour of that flap is toggled.
+- **Every standoff in the diary names two different cats that were in its garden in its minute,** and the winner is the bolder one there.
+- **A cat changes its round only at midnight, because of what it experienced that day.** A mealtime changes only to the hour at which a meal that it ate was put in its bowl. An outing moves only to the hour after a new mealtime, or because the cat lost a standoff or backed off from a scent during that outing. Winning alone never moves it.
+- **A cat remembers only what happened to it.** That's a meeting only if both cats were in that garden, a scent only if it was in a garden that had that mark, and a meal only if it was indoors with that food in its bowl. The older days by which it picks a new hour hold nothing else.
+- **A mark is left only by a cat that's in that garden,** every cat in a garden leaves one, and it can be smelled for four hours.
+- **The diary only grows, and its entries are dated when they happen.** A cat that "turns back" was in that garden, with a fresh mark of that bolder cat's. A round that's said to have changed did so, and the cause that's given is one that the cat experienced. Clem asks from the right side of her flap, and a scare that she gives as her reason is her latest real one.
+- **Each meal is served in the first minute that it's due, and not again that day,** however it's moved. The food stays in the bowl until it's eaten or the diary reports it as missed.
+- **An outing with under 15 minutes at its garden is reported as missed,** so shutting a cat in can't hide it. The outlook is peace exactly when the last three days' tallies have no troubles.
+- **The timetable records each minute once, as it was.** It counts exactly the cats that were in each garden, marks a standoff or a missed outing only where and when the diary has one, and keeps the last seven finished days unchanged.
+- There are at most two walkways, none at an end of the row, and a cat is never on one that isn't there.
+
+### Where the proofs stop
+- They're about the street's and the timetable's records, and not the words or the screens that are made from them. So the timetable's lookups and each day's tally are only tested.
+- They cover every method of Street, Mind and App, and Timetable's `observe`. Code that replaced one of those values whole would go around the rules that compare one minute with the next.
+- They share a few definitions with the code, which are only tested: which hour it is, when a round's outings begin and end, each cat's home and haunts, which of two cats is bolder, and a timetable's blank sheet.
+- Most say what can't happen. That cats go out, quarrel and learn at all is only tested.
 
 ## What's only tested
-- That marks are left where cats have been and then fade, and that a remembered meal is the one that was served.
-- That cats do learn, and which hour they choose.
-- That the timetable matches where the cats were. src/audit.tests checks this, and the first three rules above, against an onlooker's notes under random play.
-- That each meal is served once a day, however it's moved.
-- That peace can be won from the keyboard, and doesn't come from doing nothing or from shutting the cats in.
-- The explanations of Clem's demands, the diary's wording, the screens and the keys.
+src/audit.tests plays at random while an onlooker notes where each cat is, and keeps its own account of the flaps, bowls and outings. It checks:
+- That no standoff or change of round is left out of the diary, and that a change's line names its real cause.
+- That an outing or a meal that's reported as missed really was.
+- That a cat does learn each mealtime at which it eats.
+- That Clem asks each time before she uses her flap, and that a demand names the right outing.
+- That the timetable leaves out no standoff or `!`, and that its lookups and its counts of the week are right.
 
-Indexes and arithmetic that the compiler couldn't show to be safe are checked at run time.
+Other tests cover:
+- That cats do turn back and move their outings, and which hour they choose.
+- That each day's tally has all of its troubles.
+- That peace can be won from the keyboard, and doesn't come from doing nothing or from shutting the cats in.
+- The explanations of Clem's demands, and their loss after a week.
+- The diary's wording, the keys and the screens. The timetable and the picture are read back and compared with the records.
+
+To search longer games, run `stet test src/audit.tests --for 5m`. Indexes and arithmetic that the compiler couldn't show to be safe are checked at run time.
 
 ## The code
 | In src/ | What it has |
@@ -50,6 +69,7 @@ Indexes and arithmetic that the compiler couldn't show to be safe are checked at
 | cast, clock, round | The cats and gardens, the time, and a cat's daily round |
 | mind | What a cat remembers, and how that changes its round |
 | street, house, scent, diary | The simulation, a minute at a time |
+| rules | What the claims on the street mean |
 | timetable, demand, peace | What an onlooker makes of it |
 | app, view, main | The interface's state, its pages and keys, and the terminal |
 | picture, chart, journal, title_bar, help, palette | The parts of the screen |
