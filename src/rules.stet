@@ -219,6 +219,12 @@ spec fn no_food_vanishes(before: Street, after: Street) -> Bool {
   }
 }
 
+spec fn has_served_nothing(street: Street) -> Bool {
+  every cat: Cat {
+    every meal: Meal { not is_served(street, cat, meal) }
+  }
+}
+
 spec fn has_served_what_is_due(street: Street, cat: Cat) -> Bool {
   every meal: Meal {
     if is_due(street, cat, meal) { is_served(street, cat, meal) }

@@ -66,9 +66,12 @@ pub type Street {
   claim every method { cats_invent_no_past(old self, self) }
   claim every method { serves_each_meal_once(old self, self) }
   claim every method { no_food_vanishes(old self, self) }
+
+  // These four count time at a haunt, and each claims `outing_is_judged` instead.
   claim every method except [tick, react, take_turn, enjoy] { credits_nobody(old self, self) }
 
 pub fn Street.new() -> Street {
+  claim has_served_nothing(result) and result.houses.all(house => house.bowl is none)
   claim result.now == 0 and result.diary.is_empty() and result.marks.left_at == [[none; 6]; 6]
   claim every cat: Cat {
     mind.is_blank(result.minds[Int(cat)], cat) and enjoyed(result, cat) == 0
@@ -118,18 +121,27 @@ pub fn Street.tick(edit self) {
   claim every cat: Cat { outing_is_judged(old self, self, cat) }
   claim every cat: Cat { has_marked_its_place(self, cat) }
   claim if clock.minute_of_day(@now) == 0 { remembers_only_this_minute(old self, self) }
+  claim if clock.minute_of_day(@now) == 0 { has_served_nothing(self) }
   claim every cat: Cat { has_served_what_is_due(self, cat) }
 
   @now += 1
   if clock.minute_of_day(@now) == 0 { @start_day() }
   @move_cats()
   @leave_marks()
+
+  // Nothing is noticed until the cats react, so all of a new day's memories come from that.
+  spec settled = self
+  spec is_midnight = clock.minute_of_day(@now) == 0
+  prove every cat: Cat { not is_midnight or @minds[Int(cat)].today.is_empty() }
+  prove every cat: Cat { @houses[Int(cat)].bowl == (old @houses)[Int(cat)].bowl }
   @react()
+  prove if is_midnight { has_served_nothing(self) }
+  prove if is_midnight { remembers_only_this_minute(settled, self) }
 }
 
 fn Street.start_day(edit self) {
   proved require clock.minute_of_day(@now) == 0
-  claim adds_only(old self, self, :midnight)
+  claim adds_only(old self, self, :midnight) and has_served_nothing(self)
   claim every cat: Cat { @minds[Int(cat)].today.is_empty() }
 
   for at, cat in Cat.all {
