@@ -81,6 +81,11 @@ spec fn last_scare(street: Street, cat: Cat) -> Encounter? {
   street.activities[Int(cat)].last_scare
 }
 
+// Its latest scare is from this minute, so an older one can't be given as its reason.
+spec fn was_just_scared(street: Street, cat: Cat) -> Bool {
+  last_scare(street, cat) is some(scare) and scare.at == street.now
+}
+
 // Your cat is at its flap, on the side that the demand says, and any scare is its latest one.
 spec fn is_true_demand(before: Street, after: Street, demand: Demand) -> Bool {
   is_in = after.place(your_cat) is :indoors
@@ -96,9 +101,11 @@ spec fn is_true_demand(before: Street, after: Street, demand: Demand) -> Bool {
 // That a missed outing or meal really was missed is only tested, by the audit.
 spec fn is_true(before: Street, after: Street, event: Event) -> Bool {
   match event {
-    :standoff(winner, loser, garden) =>
-      are_together(after, winner, loser, garden) and loser.gives_way_to(winner, garden)
-    :turned_back(cat, rival, garden) => smells_danger(after, cat, rival, garden)
+    :standoff(winner, loser, garden) => are_together(after, winner, loser, garden)
+      and loser.gives_way_to(winner, garden)
+      and was_just_scared(after, loser)
+    :turned_back(cat, rival, garden) =>
+      smells_danger(after, cat, rival, garden) and was_just_scared(after, cat)
     :shifted(cat, shift) =>
       mind.is_true_shift(shift, before.round(cat), after.round(cat), before.minds[Int(cat)].today)
     :asked(demand) => is_true_demand(before, after, demand)
