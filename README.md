@@ -35,7 +35,7 @@ These hold for every minute that passes, and for every change that the player ma
 - **A cat remembers only what happened to it.** That's a meeting only if both cats were in that garden, a scent only if it was in a garden that had that mark, and a meal only if it was indoors with that food in its bowl. The older days by which it picks a new hour hold nothing else.
 - **A mark is left only by a cat that's in that garden,** every cat in a garden leaves one, and it lasts four hours.
 - **The diary only grows, and its entries are dated when they happen.** A cat that "turns back" was in that garden, with a fresh mark of that bolder cat's. A round that's said to have changed did so, and the cause that's given is one that the cat experienced. Clem asks to go out only from indoors, and to come in only from her own garden. A scare that she gives as her reason really happened, and the diary has no other of hers between that minute and the demand.
-- **Each meal is served in the first minute that it's due, and not again that day,** however it's moved. The food stays in the bowl until it's eaten or the diary reports it as missed.
+- **Each meal is served in the first minute that it's due, and not again that day,** however it's moved. It can be moved to any of its hours and no others, and it stays there until it's moved again. The food stays in the bowl until it's eaten or the diary reports it as missed.
 - **An outing with under 15 minutes at its garden is reported as missed,** so shutting a cat in can't hide it. The outlook is peace exactly when the last three days' tallies have no troubles.
 - **The timetable records each minute once, as it was.** It counts exactly the cats that were in each garden, marks a standoff or a missed outing only where and when the diary has one, and keeps the last seven finished days unchanged.
 - There are at most two walkways, none at an end of the row, and a cat is never on one that isn't there.

@@ -185,8 +185,19 @@ spec fn is_served(street: Street, cat: Cat, meal: Meal) -> Bool {
   street.houses[Int(cat)].is_served[Int(meal)]
 }
 
+// The hour at which the household means to serve a meal, whatever its cat expects.
+spec fn due_at(street: Street, cat: Cat, meal: Meal) -> Hour {
+  street.houses[Int(cat)].mealtimes[Int(meal)]
+}
+
+spec fn meals_stay_as_set(before: Street, after: Street) -> Bool {
+  every cat: Cat {
+    after.houses[Int(cat)].mealtimes == before.houses[Int(cat)].mealtimes
+  }
+}
+
 spec fn is_due(street: Street, cat: Cat, meal: Meal) -> Bool {
-  street.houses[Int(cat)].mealtimes[Int(meal)] <= hour_of(street.now)
+  due_at(street, cat, meal) <= hour_of(street.now)
 }
 
 // The food was in the cat's bowl already, or it has just been served and bears this very hour.
@@ -267,13 +278,12 @@ spec fn is_reaction(before: Street, after: Street) -> Bool {
     and after.places == before.places
     and after.marks == before.marks
     and (every cat: Cat {
-      mind.has_only_noticed(before.minds[Int(cat)], after.minds[Int(cat)])
-        and after.houses[Int(cat)].mealtimes == before.houses[Int(cat)].mealtimes
-        and every meal: Meal {
-          if is_served(before, cat, meal) { is_served(after, cat, meal) }
-        }
+      mind.has_only_noticed(before.minds[Int(cat)], after.minds[Int(cat)]) and every meal: Meal {
+        if is_served(before, cat, meal) { is_served(after, cat, meal) }
+      }
     })
     and flaps_stay_as_set(before, after)
+    and meals_stay_as_set(before, after)
     and adds_only_true_entries(before, after)
     and adds_only(before, after, :reacting)
     and scares_are_real(before, after)

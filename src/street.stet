@@ -58,6 +58,7 @@ pub type Street {
   claim every method { passes_no_locked_flap(old self, self) }
   claim every method { cats_take_one_step(old self, self) }
   claim every method except [toggle_flap] { flaps_stay_as_set(old self, self) }
+  claim every method except [move_meal] { meals_stay_as_set(old self, self) }
   claim every method { rounds_are_explained(old self, self) }
   claim every method except [write] { adds_only_true_entries(old self, self) }
   claim every method { remembers_only_what_happened(old self, self) }
@@ -100,6 +101,14 @@ pub fn Street.toggle_flap(edit self, cat: Cat, hour: Hour) {
 
 // Returns false if the household won't serve that meal at that hour.
 pub fn Street.move_meal(edit self, cat: Cat, meal: Meal, hour: Hour) -> Bool {
+  claim result == if meal == :breakfast { 5 <= hour <= 10 } else { 15 <= hour <= 19 }
+  claim every whose: Cat {
+    every which: Meal {
+      is_moved = result and whose == cat and which == meal
+      due_at(self, whose, which) == if is_moved { hour } else { due_at(old self, whose, which) }
+    }
+  }
+
   @houses[Int(cat)].move_meal(meal, hour)
 }
 
