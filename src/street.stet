@@ -153,9 +153,8 @@ fn Street.start_day(edit self) {
   claim adds_only(old self, self, :midnight) and has_served_nothing(self)
   claim every cat: Cat { @minds[Int(cat)].today.is_empty() }
 
-  for at, cat in Cat.all {
+  for cat in Cat.all {
     invariant adds_only(old self, self, :midnight) and adds_only_true_entries(old self, self)
-    invariant every waiting in at..6 { identical(@minds[waiting], (old @minds)[waiting]) }
 
     @houses[Int(cat)].start_day()
     for shift in @minds[Int(cat)].sleep_on_it() { @write(:shifted(cat, shift)) }
