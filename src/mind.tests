@@ -115,6 +115,36 @@ test "frights from a mark that was left before the outing's hours don't move it"
   }
 }
 
+// Duchess left this mark by Clem's shed a quarter of an hour before the patrol.
+const old_mark = Encounter {
+  contact: :scent,
+  at: 8 * 60 + 9,
+  garden: :shed,
+  rival: :duchess,
+  rival_at: 7 * 60 + 46,
+  backed_off: true,
+}
+
+test "an older mark doesn't move an outing, even in an hour that the cat has had to fight for" {
+  var mind = Mind.new(:clem)
+  for _ in 0..3 {
+    mind.notice(:encounter(with_eric(:meeting, 8, backed_off: false)))
+    expect mind.sleep_on_it().is_empty()
+  }
+
+  mind.notice(:encounter(old_mark))
+  expect mind.sleep_on_it().is_empty()
+}
+
+test "an older mark isn't blamed for a move that another cat's caused" {
+  var mind = Mind.new(:clem)
+  fright = with_eric(:scent, 8, backed_off: true)
+  for day in 1..=2 {
+    for it in [old_mark, fright] { mind.notice(:encounter(it)) }
+    expect mind.sleep_on_it() == if day == 2 { [:outing(:morning, 9, fright)] } else { [] }
+  }
+}
+
 test "a move is put down to the worst thing that happened on the outing" {
   var mind = Mind.new(:clem)
   (fright, lost) =
