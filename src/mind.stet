@@ -75,8 +75,11 @@ pub spec fn follows_new_mealtime(before: Round, after: Round, outing: Outing) ->
     and after.start(outing) == after.mealtime(meal) + 1
 }
 
+// The cat backed off during the outing, from a rival that was there in the outing's hours too.
 pub spec fn is_upset(it: Encounter, round: Round, outing: Outing) -> Bool {
-  it.backed_off and round.start(outing) <= hour_of(it.at) < round.end(outing)
+  it.backed_off
+    and round.start(outing) <= hour_of(it.at) < round.end(outing)
+    and round.start(outing) <= hour_of(it.rival_at) < round.end(outing)
 }
 
 // The round did change as the shift says, and the cause that it gives was experienced.
