@@ -54,7 +54,7 @@ pub type Mind {
   claim every method { invents_no_past(old self, self) }
 
 // A mealtime has changed only to the hour of a meal that was eaten. An outing has moved only to the
-// hour after a new mealtime, or if the cat backed off from something while it was on that outing.
+// hour after a new mealtime, or if something upset the cat on that outing.
 pub spec fn is_explained(before: Round, after: Round, experiences: [Experience]) -> Bool {
   (every meal: Meal {
     after.mealtime(meal) == before.mealtime(meal)
@@ -169,7 +169,8 @@ fn Mind.surprising(self, meal: Meal) -> Serving? {
   none
 }
 
-// The worst thing that happened on today's outing, if the cat backed off from anything.
+// The worst thing that the cat backed off from on today's outing. A mark that was left before the
+// outing doesn't count, since it says nothing about these hours.
 fn Mind.worst_upset(self, outing: Outing) -> Encounter? {
   claim if result is some(it) { @today.has(:encounter(it)) and is_upset(it, @round, outing) }
 
@@ -177,6 +178,7 @@ fn Mind.worst_upset(self, outing: Outing) -> Encounter? {
   for experience in @today {
     :encounter(it) = experience else continue
     if not (it.backed_off and @round.includes(outing, hour_of(it.at))) { continue }
+    if not @round.includes(outing, hour_of(it.rival_at)) { continue }
     if it.trouble() > (worst?.trouble() else 0) { worst = it }
   }
 
