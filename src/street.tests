@@ -157,6 +157,22 @@ test "two cats that want one garden learn to use it at different hours" {
   expect street.diary.all(entry => entry.event is not :standoff(_, _, _))
 }
 
+test "a cat that's beaten in both hours of its middle choice doesn't stay there for good" {
+  (neighbour, supper, cat) = each((Cat.admiral, 19, Cat.clem), (Cat.eric, 15, Cat.fig))
+  var street = Street.new(), beaten_at = List<Int>()
+  expect street.move_meal(neighbour, :supper, supper)
+  for day in 11..=20 {
+    street.run_until(day, 15)
+    street.diary.clear()
+    street.run_until(day, 23, 59)
+    if street.diary.any(entry => entry.event is :standoff(_, loser, _) and loser == cat) {
+      beaten_at.push(street.round(cat).start(:evening))
+    }
+  }
+
+  expect beaten_at.size < 10 or beaten_at.min() != beaten_at.max()
+}
+
 test "a walkway takes a cat past a garden that it's crossing, but not past its haunt" {
   var street = street_of([:admiral, :biscuit])
   street.toggle_walkway(:birds)
