@@ -88,6 +88,52 @@ test "a cat that's beaten at every hour tries the old one again after a few days
   expect starts == [8, 10, 10, 10, 10, 8]
 }
 
+// Which hours of an outing the cat loses a standoff in, counting from its start.
+table Beating | hours: [Int] {
+  first       | [0]
+  second      | [1]
+  both        | [0, 1]
+}
+
+// `hour` is any of the four that the outing could take, counting from the earliest.
+data Brush { contact: Contact, hour: BrushHour, backed_off: Bool }
+type BrushHour = Int where 0 <= it < 4
+
+fn Mind.brush(edit self, outing: Outing, brush: Brush) {
+  hour = Round.first(@cat).start(outing) + brush.hour
+  @notice(:encounter(with_eric(brush.contact, hour, brush.backed_off, @cat.haunt(outing))))
+}
+
+test "whatever it remembers, a cat that loses a standoff on four outings running has moved" (
+  cat: Cat,
+  outing: Outing,
+  past: List<List<Brush>>,
+  days: [(Beating, List<Brush>); 4],
+) {
+  var mind = Mind.new(cat)
+  for brushes in past {
+    for brush in brushes { mind.brush(outing, brush) }
+    _ = mind.sleep_on_it()
+  }
+
+  delay = mind.round.delays[Int(outing)]
+  for (beating, brushes) in days {
+    for hour in beating.hours {
+      mind.brush(outing, Brush { contact: :meeting, hour: delay + hour, backed_off: true })
+    }
+
+    // Anything milder may happen too. Being beaten at the other hours would be a reason to stay.
+    for brush in brushes {
+      if not (brush.contact == :meeting and brush.backed_off) { mind.brush(outing, brush) }
+    }
+
+    _ = mind.sleep_on_it()
+    if mind.round.delays[Int(outing)] != delay { return }
+  }
+
+  panic("it's still at the hour at which it's beaten")
+}
+
 test "a cat remembers 14 days, counting today" {
   (quiet_days, start) = each((12, 10), (13, 9))
   var mind = Mind.new(:clem)
