@@ -2,7 +2,7 @@
 // has to go on is what it's been given by `notice`.
 import ./cast { Cat, Garden, Meal, Outing }
 import ./clock { Hour, Minute, hour_of }
-import ./round { Delay, Round }
+import ./round { Delay, Round, outing_hours }
 
 // A meal that's put in the bowl. A cat that finds it later can tell how long it has stood.
 pub data Serving { meal: Meal, hour: Hour }
@@ -185,25 +185,39 @@ fn Mind.worst_upset(self, outing: Outing) -> Encounter? {
   worst
 }
 
-// The delay whose worst memory is the mildest. Of equals, it's the one that changes least, so a cat
-// that has just been beaten at every hour stays where it is.
+// The delay whose worst memory is the mildest. Of equals, it's the one that's that bad in fewer of
+// its hours, and then the one that changes least. So a cat that has just been beaten at every hour
+// stays where it is.
 fn Mind.calmest_delay(self, outing: Outing) -> Delay {
-  current = @round.delays[Int(outing)]
-  if @daily_trouble(outing, current).sum() < patience { return current }
+  (current, start) = (@round.delays[Int(outing)], @round.start(outing))
+  if @daily_trouble(outing, start, hours: outing_hours).sum() < patience { return current }
   delays: [Delay; 3] = [0, 1, 2]
-  delays.min_by(delay => (@daily_trouble(outing, delay).max() else 0, (delay - current).abs()))
-    else panic("there are three delays")
+  calmest = delays.min_by(delay => {
+    (worst, hours) = @worst_trouble(outing, start - current + delay)
+    (worst, hours, (delay - current).abs())
+  })
+
+  calmest else panic("there are three delays")
 }
 
-// Each remembered day's worst trouble along an outing's route, in the hours that it would take with
-// this delay.
-fn Mind.daily_trouble(self, outing: Outing, delay: Delay) -> List<Int> {
-  var imagined = @round, troubles = List<Int>()
-  imagined.delays[Int(outing)] = delay
+// The worst trouble that the cat remembers in the hours of an outing that began at `start`, and how
+// many of those hours have had it.
+fn Mind.worst_trouble(self, outing: Outing, start: Int) -> (Int, Size) {
+  hourly = List.filled_by(outing_hours, hour => {
+    @daily_trouble(outing, start + hour, hours: 1).max() else 0
+  })
+
+  worst = hourly.max() else panic("an outing has hours")
+  (worst, hourly.count(it => it == worst))
+}
+
+// Each remembered day's worst trouble along an outing's route, in the hours from `first`.
+fn Mind.daily_trouble(self, outing: Outing, first: Int, hours: Size) -> List<Int> {
+  var troubles = List<Int>()
   for index, day in @recent_days {
     in_the_way = day.filter(it => {
       is_on_route = it.garden.is_between(@cat.home, @cat.haunt(outing))
-      is_on_route and imagined.includes(outing, hour_of(it.rival_at))
+      is_on_route and first <= hour_of(it.rival_at) < first + hours
     })
 
     worst = in_the_way.map(it => it.trouble()).max() else continue
