@@ -229,6 +229,42 @@ test "an outing needs 15 minutes, and they don't carry over to the next one" {
   expect street.news_of(:admiral) == if is_missed { [night, morning] } else { [morning] }
 }
 
+// Gives a cat a new suppertime, and then memories that put its stroll off by `delay` hours.
+fn Street.set_evening(edit self, cat: Cat, supper: Hour, delay: Size) {
+  expect @move_meal(cat, :supper, supper)
+  edit mind = @minds[Int(cat)]
+  mind.notice(:meal(Serving { meal: :supper, hour: supper }))
+  _ = mind.sleep_on_it()
+  for hour in supper + 1..supper + 1 + delay {
+    mind.notice(:encounter(Encounter {
+      contact: :meeting,
+      at: hour * 60,
+      garden: cat.home,
+      rival: :admiral,
+      rival_at: hour * 60,
+      backed_off: true,
+    }))
+  }
+
+  _ = mind.sleep_on_it()
+  expect mind.round.start(:evening) == supper + 1 + delay
+}
+
+test "Clem gets home from her stroll at midnight, and it's the stroll that she says is over" {
+  var street = street_of([:clem, :fig])
+  for cat in [Cat.clem, Cat.fig] { street.set_evening(cat, supper: 19, delay: 2) }
+  street.toggle_walkway(:pond)
+  for hour in [22, 23] { street.toggle_flap(:clem, hour) }
+
+  // She's let out late, has a fright, tries again, and then has to see Fig off.
+  street.run_until(1, 22, 55)
+  street.marks.leave(:mint, :eric, street.now - 25)
+  street.toggle_flap(:clem, 22)
+  street.run_until(2, 0)
+  expect street.news_of(:clem).has("23:42 Standoff by the catmint: Clem sees off Fig.")
+  expect street.diary.last() == Entry { at: 1440, event: :asked(:come_home(:evening, 22)) }
+}
+
 // Runs whole days, and returns how many troubles each had.
 fn Street.troubles(edit self, days: Size) -> List<Int> {
   var troubles = List<Int>()
