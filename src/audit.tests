@@ -54,6 +54,7 @@ type Onlooker {
   minutes_at_haunt: [Int; 6] = [0; 6],
   missed_outings: List<Entry> = [],
   last_demand: (Int, Demand)? = none,
+  last_turn: (Outing, Int)? = none,  // The last outing that Clem was due out on, and when it began.
 }
 
 fn Onlooker.new() -> Onlooker {
@@ -160,8 +161,10 @@ fn Onlooker.check_demand(edit self, demand: Demand, now: Int) {
       expect start == round.start(outing) and began <= now < began + 120
       expect (last_fright?.at else -1) < began
     }
-    :come_home(outing, start) =>
-      expect start == round.start(outing) and 90 <= now % 1440 - start * 60 < 150
+    :come_home(outing, start) => {
+      (turn, began) = @last_turn else panic("she hasn't been out")
+      expect outing == turn and start * 60 == began % 1440 and 90 <= now - began < 150
+    }
     :take_refuge(scare) | :try_again(scare) => {
       expect last_fright == Fright { at: scare.at, contact: scare.contact, rival: scare.rival }
       expect now < scare.at + 120 and @place(scare.rival, scare.rival_at) == :garden(scare.garden)
@@ -188,6 +191,7 @@ fn Onlooker.watch_outing(edit self, cat: Cat, outing: Outing, now: Int) {
   haunt = cat.haunt(outing)
   way_home = 5 * (Int(haunt) - Int(cat.home)).abs() + 8
   is_there = @place(cat, now) == :garden(haunt) and not @is_scared(cat, now)
+  if cat == :clem and minute == cat.dawdle { @last_turn = (outing, now - minute) }
   if is_there and cat.dawdle <= minute < 120 - way_home { @minutes_at_haunt[Int(cat)] += 1 }
   if minute == 119 and replace(edit @minutes_at_haunt[Int(cat)], 0) < 15 {
     @missed_outings.push(Entry { at: now, event: :missed_outing(cat, outing) })

@@ -265,6 +265,35 @@ test "Clem gets home from her stroll at midnight, and it's the stroll that she s
   expect street.diary.last() == Entry { at: 1440, event: :asked(:come_home(:evening, 22)) }
 }
 
+test "however long Clem is held up, the turn that she says is over is the one she last took" {
+  (supper, delay, hold_up) = (each(15..20), each(0..3), each(0, 8, 16, 24, 32))
+  var street = street_of([:clem]), turns = List<Demand>(), checked = 0
+  street.set_evening(:clem, supper, delay)
+  while street.now < 2 * clock.minutes_per_day {
+    (was_at, written) = (street.place(:clem), street.diary.size)
+    street.tick()
+    round = street.round(:clem)
+    if round.outing_at(hour_of(street.now)) is some(outing) {
+      haunt = Place.garden(Cat.clem.haunt(outing))
+      if street.place(:clem) == haunt { turns.push(:come_home(outing, round.start(outing))) }
+
+      // This is what winning standoffs on the way home does to her.
+      if was_at == haunt and street.place(:clem) != haunt {
+        street.activities[Int(Cat.clem)].busy_until += hold_up
+      }
+    }
+
+    for entry in street.diary[written..] {
+      :asked(demand) = entry.event else continue
+      if demand.is_to_go_out() { continue }
+      expect demand == turns.last()
+      checked += 1
+    }
+  }
+
+  expect checked >= 4  // A late stroll can run straight into the night prowl.
+}
+
 // Runs whole days, and returns how many troubles each had.
 fn Street.troubles(edit self, days: Size) -> List<Int> {
   var troubles = List<Int>()
