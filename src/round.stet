@@ -34,17 +34,11 @@ pub fn Round.outing_at(self, hour: Hour) -> Outing? {
   Outing.all.first_where(outing => @includes(outing, hour))
 }
 
-// The outing that's under way at this hour, or else the last one before it.
-pub fn Round.latest_outing(self, hour: Hour) -> Outing {
-  Outing.all.last_where(outing => @start(outing) <= hour) else :evening
-}
-
 test "an outing begins an hour after its meal, plus its delay, and lasts two hours" {
   round = Round { mealtimes: [7, 17], delays: [1, 0, 2] }
   hours_out = List.filled_by(24, hour => hour).filter(hour => round.outing_at(hour) is not none)
   expect hours_out == [1, 2, 8, 9, 20, 21]
   expect round.outing_at(9) == :morning
-  expect round.latest_outing(0) == :evening and round.latest_outing(19) == :morning
 }
 
 test "outings never run into each other, a meal or the next day" (delays: [Delay; 3]) {

@@ -34,7 +34,8 @@ pub data Activity {
   arrived_at: Minute = 0,
   busy_until: Minute = 0,
   bristling_until: Minute = 0,
-  minutes_enjoyed: Size = 0,  // On this outing.
+  minutes_enjoyed: Size = 0,           // On this outing.
+  last_outing: (Outing, Int)? = none,  // The last that it set out for, with its starting hour.
   last_scare: Encounter? = none,
   is_at_flap: Bool = false,  // It's waiting to go in or out.
 }
@@ -286,6 +287,10 @@ fn Street.walk(edit self, cat: Cat) {
   from = @place(cat)
   to = @next_place(cat)
   is_locked = @is_locked(cat, hour_of(@now))
+  if @goal(cat) is not none and @outing(cat) is some(outing) {
+    @activities[Int(cat)].last_outing = (outing, @round(cat).start(outing))
+  }
+
   edit activity = @activities[Int(cat)]
   if @now < activity.busy_until { return }
 
@@ -305,10 +310,10 @@ fn Street.walk(edit self, cat: Cat) {
   @places[Int(cat)] = to
 }
 
-// Why a cat has just come to its flap.
+// Why a cat has just come to its flap. The clock can't say which outing that's about, since a cat
+// may still be on its way home when the next day's round begins.
 fn Street.demand(self, cat: Cat) -> Demand {
-  outing = @round(cat).latest_outing(hour_of(@now))
-  start = @round(cat).start(outing)
+  (outing, start) = @activities[Int(cat)].last_outing else panic("only an outing takes a cat out")
   scare = @activities[Int(cat)].last_scare
   if @place(cat) is :indoors {
     began = @now - clock.minute_of_day(@now) + start * minutes_per_hour
