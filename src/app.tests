@@ -27,3 +27,53 @@ test "each finished day is tallied once, with all of its troubles" (seed: u64) {
   expect app.tallies.map(day => day.troubles())
     == List.filled_by(app.street.now / 1440, index => troubles_on(app, index + 1))
 }
+
+fn App.go_to(edit self, cat: Cat, hour: Hour) { @move_cursor(Int(cat) - Int(@cat), hour - @hour) }
+
+// A street that has had two calm days, and will have a third if it's left alone.
+fn nearly_at_peace() -> App {
+  var app = App.new()
+  for index, (breakfast, supper) in [(9, 18), (9, 15), (7, 19), (5, 18), (9, 15), (7, 16)] {
+    for hour in 0..24 {
+      app.go_to(Cat.all[index], hour)
+      if hour == breakfast or hour == supper { app.move_meal() }
+      if app.street.is_locked(app.cat, hour) { app.toggle_flap() }
+    }
+
+    if app.cat.home is :pond | :mint { app.toggle_walkway() }
+  }
+
+  while peace.outlook(app.tallies) != :calm(2) { app.skip_to_tomorrow() }
+  app
+}
+
+fn App.says(self, words: Str) -> Bool { @notice is some(notice) and notice.contains(words) }
+
+test "peace isn't still announced after a day of trouble" {
+  var app = nearly_at_peace()
+  app.go_to(:biscuit, 18)
+  app.move_meal()  // From tomorrow he strolls when Admiral does.
+  app.skip_to_tomorrow()
+  expect app.says("Peace has settled")
+  app.skip_to_tomorrow()
+  expect peace.outlook(app.tallies) == :worsening and not app.says("Peace has settled")
+}
+
+test "a flap that has since locked for the night isn't said to be open" {
+  var app = App.new()
+  while app.street.now < 21 * 60 { app.beat() }
+  app.answer_cat()
+  while app.street.now < 22 * 60 { app.beat() }
+  expect app.street.is_locked(:clem, 22) and not app.says("flap is already open.")
+}
+
+test "a cat that has gone by isn't said to be on the walkway" {
+  var app = App.new()
+  app.go_to(:biscuit, 0)
+  app.toggle_walkway()
+  while app.street.place(:admiral) != :walkway(:birds) { app.beat() }
+  app.toggle_walkway()
+  expect app.says("cat on that walkway")
+  while app.street.place(:admiral) == :walkway(:birds) { app.beat() }
+  expect not app.says("There's a cat")
+}
