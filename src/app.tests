@@ -77,3 +77,60 @@ test "a cat that has gone by isn't said to be on the walkway" {
   while app.street.place(:admiral) == :walkway(:birds) { app.beat() }
   expect not app.says("There's a cat")
 }
+
+// Everything that a notice could truly say at this moment.
+fn true_notices(app: App) -> List<Text> {
+  (street, cat, garden) = (app.street, app.cat, app.cat.home)
+  (from, to) = (hour_text(app.hour), hour_text(app.hour + 1))
+  flap = if street.is_locked(cat, app.hour) { "locked" } else { "open" }
+  walkway = if street.has_walkway(garden) { "up" } else { "down" }
+  spare = street.spare_walkways()
+  var notices: List<Text> = [
+    "{cat.title}'s flap is {flap} from {from} to {to} every day.",
+    "The walkway past the {garden.title} is {walkway}. There's timber for {spare} more.",
+    "They'll serve breakfast from 05:00 to 10:00, and supper from 15:00 to 19:00.",
+    "No cat needs to get past a garden at the end of the row.",
+  ]
+  for meal in Meal.all {
+    hour = street.houses[Int(cat)].mealtime(meal)
+    notices.push("{cat.title}'s {meal.name} is now at {hour_text(hour)}.")
+  }
+
+  if spare == 0 {
+    notices.push("There's no timber left. Take another walkway down first.")
+  }
+
+  if street.places.has(:walkway(garden)) { notices.push("There's a cat on that walkway.") }
+  if not street.is_locked(:clem, clock.hour_of(street.now)) {
+    notices.push("The flap is already open. Clem just likes you to know.")
+  }
+
+  if peace.outlook(app.tallies) == :peace {
+    days = app.tallies.size
+    notices.push("Peace has settled on the street, after {days} days. Space lets them go on.")
+  }
+
+  notices
+}
+
+test "a notice is true for as long as it's shown" (is_calm: Bool, seed: u64) {
+  var rng = random.new(seed), app = if is_calm { nearly_at_peace() } else { App.new() }
+  app.turn_to(:street)
+  app.change_speed(1)
+  for _ in 0..60 {
+    match rng.below(10) {
+      0 | 1 => app.move_cursor(houses: rng.below(6), hours: rng.below(24))
+      2 => app.toggle_flap()
+      3 => app.move_meal()
+      4 => app.toggle_walkway()
+      5 => app.answer_cat()
+      6 => app.toggle_pause()
+      7 => app.skip_to_tomorrow()
+      else => for _ in 0..rng.below(100) {
+        if app.is_running() { app.beat() }
+      }
+    }
+
+    if app.notice is some(notice) { expect true_notices(app).has(notice) }
+  }
+}
