@@ -24,7 +24,8 @@ pub type App {
   // The cursor is on this cat's house and garden, at this hour.
   pub readonly cat: Cat = your_cat,
   pub readonly hour: Hour = 0,
-  pub readonly notice: Text? = none,  // It's shown in place of what the cursor is on.
+  // It's shown in place of what the cursor is on. Time may pass, so its words have to stay true.
+  pub readonly notice: Text? = none,
 }
   claim @timetable.now == @street.now
 
@@ -65,6 +66,7 @@ pub fn App.change_speed(edit self, by: Int) {
 }
 
 pub fn App.skip_to_tomorrow(edit self) {
+  @notice = none
   for _ in clock.minute_of_day(@street.now)..clock.minutes_per_day { @pass_minute() }
 }
 
@@ -102,7 +104,7 @@ pub fn App.toggle_walkway(edit self) {
     @notice = match problem {
       :leads_nowhere => "No cat needs to get past a garden at the end of the row."
       :no_timber => "There's no timber left. Take another walkway down first."
-      :cat_on_it => "There's a cat on that walkway."
+      :cat_on_it => "There was a cat on that walkway. Try again once it has gone by."
     }
 
     return
@@ -119,6 +121,7 @@ pub fn App.answer_cat(edit self) {
   if @street.is_locked(@cat, @hour) {
     @toggle_flap()
   } else {
-    @notice = "The flap is already open. {your_cat.title} just likes you to know."
+    hours = "from {hour_text(@hour)} to {hour_text(@hour + 1)}"
+    @notice = "The flap is already open {hours}. {your_cat.title} just likes you to know."
   }
 }

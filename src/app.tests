@@ -100,9 +100,12 @@ fn true_notices(app: App) -> List<Text> {
     notices.push("There's no timber left. Take another walkway down first.")
   }
 
-  if street.places.has(:walkway(garden)) { notices.push("There's a cat on that walkway.") }
-  if not street.is_locked(:clem, clock.hour_of(street.now)) {
-    notices.push("The flap is already open. Clem just likes you to know.")
+  if street.has_walkway(garden) {
+    notices.push("There was a cat on that walkway. Try again once it has gone by.")
+  }
+
+  if not street.is_locked(:clem, app.hour) {
+    notices.push("The flap is already open from {from} to {to}. Clem just likes you to know.")
   }
 
   if peace.outlook(app.tallies) == :peace {
