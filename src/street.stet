@@ -168,6 +168,8 @@ fn Street.move_cats(edit self) {
 
   for at, cat in Cat.all {
     invariant cats_take_one_step(old self, self)
+    invariant adds_only(old self, self, :moving) and adds_only_true_entries(old self, self)
+    invariant at > Int(your_cat) or @diary == old @diary
     invariant every waiting in at..6 { @places[waiting] == (old @places)[waiting] }
 
     @walk(cat)
@@ -284,6 +286,11 @@ fn Street.next_place(self, cat: Cat) -> Place {
 
 // This is the only function that moves a cat.
 fn Street.walk(edit self, cat: Cat) {
+  claim adds_only(old self, self, :moving)
+  claim cat == your_cat or @diary == old @diary
+  claim every other: Cat { other == cat or @place(other) == (old self).place(other) }
+  claim every whose: Cat { last_scare(self, whose) == last_scare(old self, whose) }
+
   from = @place(cat)
   to = @next_place(cat)
   is_locked = @is_locked(cat, hour_of(@now))
