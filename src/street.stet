@@ -167,7 +167,6 @@ fn Street.move_cats(edit self) {
   claim every cat: Cat { last_scare(self, cat) == last_scare(old self, cat) }
 
   for at, cat in Cat.all {
-    invariant cats_take_one_step(old self, self)
     invariant adds_only(old self, self, :moving) and adds_only_true_entries(old self, self)
     invariant at > Int(your_cat) or @diary == old @diary
     invariant every waiting in at..6 { @places[waiting] == (old @places)[waiting] }
