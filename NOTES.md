@@ -2,8 +2,12 @@
 
 ## Open questions about the spec
 - **Does a locked flap change a round?** The spec lists only scents, meals and meetings, so it doesn't. A cat that's shut in keeps its round, and asks at the flap every day.
+- **Should a mark from before an outing make a cat move it?** It doesn't, and a cat that only gets frights won't risk an hour that's as bad or worse. So a cat can miss the same outing every day without trying another hour, as Fig does each evening on an untouched street. The player has to mend that. Otherwise a missed outing could count as a reason to move.
+- **Should a demand that's always refused be explained?** It isn't, since the timetable never sees where Clem would have gone. The spec says that the timetable gradually explains her demands, so it could instead say that the flap is locked.
+- **Should a walkway by the sunny shed be refused?** It's allowed and uses up timber, but no cat's route crosses that garden, and it's where the cursor starts. It could be refused, as at the ends of the row.
+- **Should a crowded hour still show its `!`?** A slot has three columns and cats come first, so `+` can hide a missed outing until the cursor is on it. The `!` could take a cat's place.
 - **Whose flaps and meals may the player set?** All six houses', since the brief is to arrange them "for a street of cats".
-- **Is there an end, or a saved game?** The spec has neither. Peace is announced and the days go on, and nothing is saved.
+- **Is there an end, or a saved game?** The spec has neither. Peace is announced and the days go on. Nothing is saved, and `q` quits without asking.
 
 ## Rules that must always hold
 1. A cat changes its round only because of scents, meals and meetings that it has experienced.
@@ -16,15 +20,17 @@
 ## Other rules that a player would notice
 - The street is the same in every game, and nothing in it is random. Clem's and Duchess's flaps start locked from 22:00 to 06:00.
 - A cat has three outings of two hours, each to a garden of its own choosing that never changes. They begin at midnight, and an hour after each meal. It can put one off by up to two hours.
-- Rounds change at midnight. One lost standoff, or about two days of frights from a scent, makes a cat look for a calmer hour. Winning never does by itself, but one fright is enough in an hour that the cat has had to fight for.
-- A fright counts against the hour in which the mark was left. So frights from a mark that's older than the outing don't move it.
+- Rounds change at midnight. One lost standoff, or about two days of frights from a scent, makes a cat look for a calmer hour. Winning never does by itself, but one fright is enough in an hour that the cat has had to fight for, or has lately smelled others in on two days.
+- A fright counts against the hour in which the mark was left. So frights from a mark that's older than the outing don't move it, and are never given as the cause.
+- A cat picks the start whose worst memory is mildest. Of equals, it prefers one bad hour to two, and then the smallest change.
 - A cat remembers 14 days, and the last four more sharply. So one that's beaten at every hour tries an old one again after a few days.
 - A cat learns a new mealtime by eating that meal once, and then drops any delay of the outing after it.
-- A meal that's moved to an hour already past is served at once, unless it has been served that day, and the cat learns the hour at which it really came. Food is missed if it's still there at the next meal or at midnight.
+- A meal that's moved to an hour already past is served at once, unless it has been served that day, and the cat learns the hour at which it really came. Food is missed if it's still there at the next meal or at midnight, even if the cat gets in that very minute.
 - The cats have a pecking order, and each is bolder in its own garden. One that backs off runs for home, stops for nobody, and may try again after half an hour.
 - A mark fades in four hours. A cat turns back only from a bolder cat's, and only if it's fresher than 10 to 45 minutes, depending on the cat. That isn't counted as trouble.
 - An outing is missed unless the cat has 15 minutes in peace at the garden that it set out for. Time doesn't count while it's scared or should be on its way home, but a standoff that it wins does.
 - A cat uses only its own flap, and waits there for three minutes even if it's open. Each time Clem does, that's a demand.
 - A demand is explained only by what the timetable has seen in the last seven finished days. So one that's always refused stays a mystery, and older ones lose their explanations.
 - Cats on a walkway don't meet, mark or sniff. There can't be one at either end of the row, and one can't be taken down under a cat.
+- The answer to a key stays under the timetable until the cursor moves, another answer replaces it, or the player presses space or `n`.
 - Time stops for the help, for a terminal that's too small, and when peace is announced.

@@ -10,7 +10,7 @@ Build it, and run it in a terminal of at least 80 by 24:
 ## Playing
 Peace is three days running with no standoff, and no outing or meal missed. The top line charts each day's troubles.
 
-The timetable has a row for each garden and a column for each hour. A capital is a cat that stayed, a small letter one that passed, and bold one that came the day before too. Red is a standoff, and `!` a missed outing. Clem's demands are arrows below it, up for out and down for in. At first the diary can only say "Who knows why?" of them. After a day it guesses, and after two it knows:
+The timetable has a row for each garden and a column for each hour. A capital is a cat that stayed, a small letter one that passed, and bold one that came the day before too. Red is a standoff, `!` a missed outing, and `+` means that there's more than fits. Clem's demands are arrows below it, up for out and down for in. At first the diary can only say "Who knows why?" of them. After a day it guesses, and after two it knows:
 
     3 21:06 Clem wants out. It's her turn at the catmint.
     3 21:14 Clem wants in. She smelled Admiral, who uses the sunny shed at 20:00.
@@ -20,7 +20,7 @@ The timetable has a row for each garden and a column for each hour. A capital is
 |-|-|
 | arrows | Choose a house and an hour |
 | `f` | Lock or open that house's flap for that hour, every day |
-| `m` | Move its breakfast (05:00 to 10:00) or supper (15:00 to 19:00) to that hour. The cat's next outing follows the meal |
+| `m` | Move its breakfast (05:00 to 10:00) or supper (15:00 to 19:00) to that hour. Once the cat has eaten at the new hour, its outing follows that from the next day |
 | `w` | Put up or take down a walkway, by which cats pass that garden without entering it. There's timber for two |
 | `o` | Open Clem's flap for the hour that it is now |
 | space, `+`, `-`, `n` | Pause, speed up, slow down, skip to the next day |
@@ -31,10 +31,10 @@ The timetable has a row for each garden and a column for each hour. A capital is
 These hold for every minute that passes, and for every change that the player makes.
 - **No cat passes a locked flap,** in or out. A cat goes in and out only by its own garden, and outdoors it steps no further than next door. A flap's hours change only when that hour of that flap is toggled.
 - **Every standoff in the diary names two different cats that were in its garden in its minute,** and the winner is the bolder one there.
-- **A cat changes its round only at midnight, because of what it experienced that day.** A mealtime changes only to the hour at which a meal that it ate was put in its bowl. An outing moves only to the hour after a new mealtime, or because the cat lost a standoff or backed off from a scent during that outing. Winning alone never moves it.
+- **A cat changes its round only at midnight, because of what it experienced that day.** A mealtime changes only to the hour at which a meal that it ate was put in its bowl. An outing moves only to the hour after a new mealtime, or because, during that outing, the cat lost a standoff or backed off from a mark that was left in the outing's hours. Winning alone never moves it.
 - **A cat remembers only what happened to it.** That's a meeting only if both cats were in that garden, a scent only if it was in a garden that had that mark, and a meal only if it was indoors with that food in its bowl. The older days by which it picks a new hour hold nothing else.
 - **A mark is left only by a cat that's in that garden,** every cat in a garden leaves one, and it lasts four hours.
-- **The diary only grows, and its entries are dated when they happen.** A cat that "turns back" was in that garden, with a fresh mark of that bolder cat's. A round that's said to have changed did so, and the cause that's given is one that the cat experienced. Clem asks to go out only from indoors, and to come in only from her own garden. A scare that she gives as her reason really happened, and the diary has no other of hers between that minute and the demand.
+- **The diary only grows, and its entries are dated when they happen.** A cat that "turns back" was in that garden, with a fresh mark of that bolder cat's. A round that's said to have changed did so, and the cause that's given is one of those meals, standoffs or marks. Clem asks to go out only from indoors, and to come in only from her own garden. A scare that she gives as her reason really happened, and the diary has no other of hers between that minute and the demand.
 - **Each meal is served in the first minute that it's due, and not again that day,** however it's moved. It can be moved to any of its hours and no others, and it stays there until it's moved again. The food stays in the bowl until it's eaten or the diary reports it as missed.
 - **An outing with under 15 minutes at its garden is reported as missed,** so shutting a cat in can't hide it. The outlook is peace exactly when the last three days' tallies have no troubles.
 - **The timetable records each minute once, as it was.** It counts exactly the cats that were in each garden, marks a standoff or a missed outing only where and when the diary has one, and keeps the last seven finished days unchanged.
@@ -55,11 +55,11 @@ src/audit.tests plays at random while an onlooker notes where each cat is, and k
 - That the timetable leaves out no standoff or `!`, and that its lookups and its counts of the week are right.
 
 Other tests cover:
-- That cats do turn back and move their outings, and which hour they choose.
+- That cats do turn back and move their outings, and which hour they choose. One that loses a standoff on the same outing four days running has moved it, unless it's beaten at the other hours too.
 - That each day's tally has all of its troubles.
 - That peace can be won from the keyboard, and doesn't come from doing nothing or from shutting the cats in.
-- The explanations of Clem's demands, and their loss after a week.
-- The diary's wording, the keys and the screens. The timetable and the picture are read back and compared with the records.
+- The explanations of Clem's demands, even after midnight, and their loss after a week.
+- The diary's wording, the keys and the screens, and that the answer to a key is true for as long as it's shown. The timetable and the picture are read back and compared with the records.
 
 To search longer games, run `stet test src/audit.tests --for 5m`. Indexes and arithmetic that the compiler couldn't show to be safe are checked at run time.
 
