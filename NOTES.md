@@ -1,13 +1,9 @@
 # Notes
 
 ## Open questions about the spec
-- **Does a locked flap change a round?** The spec lists only scents, meals and meetings, so it doesn't. A cat that's shut in keeps its round, and asks at the flap every day.
-- **Should a mark from before an outing make a cat move it?** It doesn't, and a cat that only gets frights won't risk an hour that's as bad or worse. So a cat can miss the same outing every day without trying another hour, as Fig does each evening on an untouched street. The player has to mend that. Otherwise a missed outing could count as a reason to move.
 - **Should a demand that's always refused be explained?** It isn't, since the timetable never sees where Clem would have gone. The spec says that the timetable gradually explains her demands, so it could instead say that the flap is locked.
 - **Should a walkway by the sunny shed be refused?** It's allowed and uses up timber, but no cat's route crosses that garden, and it's where the cursor starts. It could be refused, as at the ends of the row.
 - **Should a crowded hour still show its `!`?** A slot has three columns and cats come first, so `+` can hide a missed outing until the cursor is on it. The `!` could take a cat's place.
-- **Whose flaps and meals may the player set?** All six houses', since the brief is to arrange them "for a street of cats".
-- **Is there an end, or a saved game?** The spec has neither. Peace is announced and the days go on. Nothing is saved, and `q` quits without asking.
 
 ## Rules that must always hold
 1. A cat changes its round only because of scents, meals and meetings that it has experienced.
@@ -19,9 +15,12 @@
 
 ## Other rules that a player would notice
 - The street is the same in every game, and nothing in it is random. Clem's and Duchess's flaps start locked from 22:00 to 06:00.
+- The player sets the flaps and meals of all six houses.
+- The game has no end, and isn't saved. Peace is announced and the days go on, and `q` quits without asking.
 - A cat has three outings of two hours, each to a garden of its own choosing that never changes. They begin at midnight, and an hour after each meal. It can put one off by up to two hours.
 - Rounds change at midnight. One lost standoff, or about two days of frights from a scent, makes a cat look for a calmer hour. Winning never does by itself, but one fright is enough in an hour that the cat has had to fight for, or has lately smelled others in on two days.
 - A fright counts against the hour in which the mark was left. So frights from a mark that's older than the outing don't move it, and are never given as the cause.
+- Neither a locked flap nor a missed outing changes a round by itself. So a cat can ask at its flap, or miss the same outing, every day until the player mends that.
 - A cat picks the start whose worst memory is mildest. Of equals, it prefers one bad hour to two, and then the smallest change.
 - A cat remembers 14 days, and the last four more sharply. So one that's beaten at every hour tries an old one again after a few days.
 - A cat learns a new mealtime by eating that meal once, and then drops any delay of the outing after it.
