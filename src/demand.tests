@@ -40,14 +40,6 @@ test "a day of the timetable gives a guess, and a second one gives the reason" {
   ]
 }
 
-test "a demand that's always refused is never explained" {
-  var app = App.new()
-  app.move_cursor(houses: 0, hours: 22)
-  app.toggle_flap()  // Or she'd be locked out, and wouldn't have to ask at midnight.
-  for _ in 0..6 { app.skip_to_tomorrow() }
-  expect explained(app, day: 6).first() == "00:06 Clem wants out. Who knows why?"
-}
-
 test "each kind of demand has its own guess and reason, which name what really happened" {
   scent = Encounter {
     contact: :scent,

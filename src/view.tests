@@ -43,6 +43,29 @@ fn Player.wait(edit self, beats: Size) -> Text {
   @screen()
 }
 
+// The rows of the list that's showing, without its scroll bar.
+fn Player.listed(edit self) -> List<Text> {
+  first = if @app.page == :demands { 2 + chart.height } else { 1 }
+  lines = @screen().lines()
+  lines[first..lines.size - 2].map(line => "{line.trim_suffix("┃").trim_end()}")
+}
+
+// Opens the diary, scrolls through it a row at a time, and goes back to the street.
+fn Player.read_diary(edit self) -> List<Text> {
+  _ = @press("d")
+  _ = @press(home)
+  var rows = @listed()
+  loop {
+    _ = @press(down)
+    listed = @listed()
+    if listed == rows.last_items(listed.size) { break }
+    rows.extend(listed.last_items(1))
+  }
+
+  _ = @press("d")
+  rows
+}
+
 test "the street starts with six cats asleep" {
   var player = Player.new()
   screen = player.screen()
@@ -154,6 +177,29 @@ test "c lists your cat's demands, and d shows the whole diary" {
   expect player.press("d").contains("Standoff")
   expect player.press(home).contains("1 08:09 Standoff by the pond: Duchess sees off Eric.")
   expect player.press("d").contains("3 Clem (you)")
+}
+
+test "a day on which your cat missed her turn gives a guess at what she wanted" {
+  var player = Player.new()
+  expect player.wait(9 * 60).contains("Day 1  09:00")
+  expect player.read_diary().has("1 00:06 Clem wants out. Who knows why?")
+  _ = player.press("n")
+  diary = player.read_diary()
+  expect diary.has("1 00:06 Clem wants out. Something to do with the bird table?")
+  expect diary.has("1 19:06 Clem wants out. Something to do with the catmint?")
+}
+
+test "a demand that's always refused is explained by the turns that she missed" {
+  var player = Player.new()
+  _ = player.press(left + left + "f")  // Or she'd be locked out, and wouldn't ask at midnight.
+  _ = player.press("nn")
+  expect player.read_diary().has("1 00:06 Clem wants out. It's her turn at the bird table.")
+  _ = player.press("nnnn")
+  diary = player.read_diary()
+  expect diary.has("6 00:06 Clem wants out. It's her turn at the bird table.")
+
+  // She moved this stroll after one day.
+  expect diary.has("1 19:06 Clem wants out. Something to do with the catmint?")
 }
 
 test "a demand loses its explanation when its day drops off the timetable" {
