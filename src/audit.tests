@@ -4,6 +4,7 @@
 import random
 import ./cast { Cat, Garden, Meal, Outing }
 import ./clock { Hour }
+import ./demand as demands
 import ./diary { Demand, Entry, Event }
 import ./mind { Contact, Serving }
 import ./round { Round }
@@ -132,6 +133,8 @@ fn Onlooker.watch_minute(edit self) {
     @watch_kitchen(cat, now)
     for outing in Outing.all { @watch_outing(cat, outing, now) }
   }
+
+  if now % 1440 == 0 { @check_explanations() }
 }
 
 fn Onlooker.check_fright(edit self, event: Event, now: Int) {
@@ -274,11 +277,16 @@ fn Onlooker.check_timetable(self) {
   }
 }
 
+// The last seven finished days. These count from 0.
+fn Onlooker.week(self) -> List<Int> {
+  today = (@places.size - 1) / 1440
+  List.filled_by(min(today, 7), index => today - 1 - index)
+}
+
 // Checks what's counted from the last seven finished days, and the day before each hour's latest.
 fn Onlooker.check_week(self) {
   last_hour = (@places.size - 1) / 60
-  today = last_hour / 24
-  days = List.filled_by(min(today, 7), index => today - 1 - index)
+  days = @week()
   expect @timetable.days_watched() == days.size
   for cat in Cat.all {
     for garden in Garden.all {
@@ -299,6 +307,34 @@ fn Onlooker.saw(self, cat: Cat, garden: Garden, hour: Int) -> Bool {
   @places[hour * 60..].first_items(60).any(places => places[Int(cat)] == :garden(garden))
 }
 
+// None of yesterday's demands is a mystery, and each of the week's is explained just as far as the
+// finished days bear it out.
+fn Onlooker.check_explanations(self) {
+  today = (@places.size - 1) / 1440
+  for entry in @street.diary.filter(entry => entry.at / 1440 >= today - 7) {
+    :asked(demand) = entry.event else continue
+    words = demands.explain(demand, @timetable)
+    if entry.at / 1440 == today - 1 { expect words != "Who knows why?" }
+
+    days = @week().count(day => @bears_out(demand, day))
+    expect (words == "Who knows why?") == (days == 0)
+    expect words.starts_with("Something to do with") == (days == 1)
+  }
+}
+
+fn Onlooker.bears_out(self, demand: Demand, day: Int) -> Bool {
+  match demand {
+    :set_out(outing, start) | :come_home(outing, start) => [start, start + 1].any(hour => {
+      @saw(:clem, Cat.clem.haunt(outing), day * 24 + hour) or @missed_outings.has(Entry {
+        at: day * 1440 + hour * 60 + 59,
+        event: :missed_outing(:clem, outing),
+      })
+    })
+    :take_refuge(scare) | :try_again(scare) =>
+      @saw(scare.rival, scare.garden, day * 24 + scare.rival_at / 60 % 24)
+  }
+}
+
 fn audit(moves: [Move]) {
   var onlooker = Onlooker.new()
   for move in moves { onlooker.play(move) }
@@ -309,6 +345,7 @@ fn audit(moves: [Move]) {
   onlooker.check_diary()
   onlooker.check_timetable()
   onlooker.check_week()
+  onlooker.check_explanations()
 }
 
 test "the rules hold whatever the player does" (moves: List<Move>) { audit(moves.first_items(40)) }
