@@ -10,7 +10,7 @@ Build it, and run it in a terminal of at least 80 by 24:
 ## Playing
 Peace is three days running with no standoff, and no outing or meal missed. The top line charts each day's troubles.
 
-The timetable has a row for each garden and a column for each hour. A capital is a cat that stayed, a small letter one that passed, and bold one that came the day before too. Red is a standoff, `!` a missed outing, and `+` means that there's more than fits. Clem's demands are arrows below it, up for out and down for in. At first the diary can only say "Who knows why?" of them. After a day it guesses, and after two it knows:
+The timetable has a row for each garden and a column for each hour. A capital is a cat that stayed, a small letter one that passed, and bold one that came the day before too. Red is a standoff, `!` a missed outing, and `+` means that there's more than fits. Clem's demands are arrows below it, up for out and down for in. At first the diary can only say "Who knows why?" of them. After a day it guesses, and after two it knows, even if she missed her turn on those days:
 
     3 21:06 Clem wants out. It's her turn at the catmint.
     3 21:14 Clem wants in. She smelled Admiral, who uses the sunny shed at 20:00.
@@ -52,6 +52,7 @@ src/audit.tests plays at random while an onlooker notes where each cat is, and k
 - That an outing or a meal that's reported as missed really was.
 - That a cat does learn each mealtime at which it eats.
 - That Clem asks each time before she uses her flap, and that a demand names the right outing.
+- That none of yesterday's demands is still a mystery, and that each is explained just as far as the last week bears it out.
 - That the timetable leaves out no standoff or `!`, and that its lookups and its counts of the week are right.
 
 Other tests cover:

@@ -13,7 +13,7 @@ fn evidence(demand: Demand, timetable: Timetable) -> Size {
   match demand {
     :set_out(outing, start) | :come_home(outing, start) => {
       haunt = your_cat.haunt(outing)
-      timetable.days_seen(your_cat, haunt, start, hours: round.outing_hours)
+      timetable.days_wanted(your_cat, haunt, start, hours: round.outing_hours)
     }
     :take_refuge(scare) | :try_again(scare) =>
       timetable.days_seen(scare.rival, scare.garden, hour_of(scare.rival_at))

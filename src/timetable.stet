@@ -130,7 +130,16 @@ pub fn Timetable.covers(self, at: Minute) -> Bool {
   day_of(at) >= day_of(@now) - @past.size
 }
 
-// On how many of the finished days the cat was in the garden, in any of the hours from `first`.
-pub fn Timetable.days_seen(self, cat: Cat, garden: Garden, first: Int, hours: Size = 1) -> Size {
-  @past.count(sheet => sheet[Int(garden)][first..first + hours].any(slot => slot.has(cat)))
+// On how many of the finished days the cat was in the garden in that hour.
+pub fn Timetable.days_seen(self, cat: Cat, garden: Garden, hour: Hour) -> Size {
+  @past.count(sheet => sheet[Int(garden)][hour].has(cat))
+}
+
+// On how many of the finished days the cat was in the garden, or missed an outing to it, in any of
+// the hours from `first`.
+pub fn Timetable.days_wanted(self, cat: Cat, garden: Garden, first: Int, hours: Size) -> Size {
+  @past.count(sheet => {
+    slots = sheet[Int(garden)][first..first + hours]
+    slots.any(slot => slot.has(cat) or slot.was_missed_by[Int(cat)])
+  })
 }
