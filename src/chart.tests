@@ -56,6 +56,15 @@ test "every slot is drawn as it's recorded, even on a crowded street" {
   for sign in ["!", "A", "a", "+"] { expect texts.any(text => text.contains(sign)) }
 }
 
+test "a crowded slot's ! has the color of the cat that missed, and not of one that was there" {
+  var app = App.new()
+  app.move_cursor(houses: 1, hours: 8)
+  app.toggle_flap()
+  app.skip_to_tomorrow()
+  last = slot_runs(app, :shed, 9).last()
+  expect last?.text == "!" and last?.style.color == palette.coat(:eric)
+}
+
 test "the cursor fills its slot, even one that hasn't been watched yet" {
   var app = App.new(), frame = Frame.new((80, height))
   app.move_cursor(houses: 1, hours: 5)

@@ -12,6 +12,11 @@ fn row(screen: Str, label: Str) -> Text {
   screen.lines().first_where(line => line.starts_with(label)) else panic("no {label} in {screen}")
 }
 
+// The three columns of one hour in the timetable's row that has this label.
+fn slot(screen: Str, label: Str, hour: Int) -> Text {
+  row(screen, label).char_list()[8 + 3 * hour..].first_items(3).map(char => "{char}").join("")
+}
+
 // Only the picture of the street.
 fn gardens(screen: Str) -> Text { screen.lines()[1..1 + picture.height].join("\n") }
 
@@ -281,4 +286,11 @@ test "a missed outing is marked where the cat wanted to be" {
   screen = player.press("n" + up + up + up + right)
   expect row(screen, "6 grass").starts_with("6 grass ·  F! ")
   expect screen.contains("The long grass at 01:00: Duchess missed a turn.")
+}
+
+test "a missed outing is marked even in a crowded slot" {
+  var player = Player.new()
+  screen = player.press(down + right.repeat(8) + "fn" + up + right)
+  expect slot(screen, "3 shed", 9) == "c+!" and slot(screen, "4 pond", 9) == "de!"
+  expect screen.contains("The sunny shed at 09:00: Eric missed a turn.")
 }
