@@ -1,4 +1,5 @@
 // Reads the drawn timetable back, and compares it with the record that the audit checks.
+import random
 import ./timetable { Slot }
 
 // A row's cells, each with one character.
@@ -16,13 +17,25 @@ fn lettering(slot: Slot) -> Text {
   }
 
   text.add("!".repeat(slot.was_missed_by.count(is_missed => is_missed)))
-  if text.is_empty() { "·" } else if text.size > 3 { "{text[..2]}+" } else { text }
+  if text.is_empty() { return "·" }
+  if text.size <= 3 { return text }
+  if text.has('!') { "{text[..1]}+!" } else { "{text[..2]}+" }
+}
+
+// Whatever else is in a slot, the player can find each outing that the diary has as missed.
+fn check_missed_outings(app: App, frame: Frame) {
+  for entry in app.street.diary.filter(entry => app.street.now / 60 - entry.at / 60 < 24) {
+    :missed_outing(cat, outing) = entry.event else continue
+    row = cells_of(frame.runs()[Int(cat.haunt(outing)) + 1])
+    expect row[8 + 3 * (entry.at / 60 % 24)..].first_items(3).any(cell => cell.text == "!")
+  }
 }
 
 // Returns the text of every slot.
 fn check_drawing(app: App) -> List<Text> {
   var frame = Frame.new((80, height)), texts = List<Text>()
   draw(edit frame, app)
+  check_missed_outings(app, frame)
   for garden in Garden.all {
     row = cells_of(frame.runs()[Int(garden) + 1])
     for hour in 0..24 {
@@ -32,6 +45,10 @@ fn check_drawing(app: App) -> List<Text> {
       text = cells.map(cell => cell.text).join("")
       expect text.trim() == lettering(slot)
       texts.push(text)
+
+      missed = Cat.all.filter(cat => slot.was_missed_by[Int(cat)])
+      colors = cells.filter(cell => cell.text == "!").map(cell => cell.style.color)
+      expect colors == missed.first_items(colors.size).map(cat => palette.coat(cat))
       for cell in cells {
         expect (cell.style.background == palette.standoff) == slot.had_standoff
         if "abcdef".find_bytes(cell.text.lower_ascii()) is some(index) {
@@ -54,6 +71,32 @@ test "every slot is drawn as it's recorded, even on a crowded street" {
   }
 
   for sign in ["!", "A", "a", "+"] { expect texts.any(text => text.contains(sign)) }
+}
+
+// Locks flaps and moves meals at random, and returns the text of each slot that was drawn.
+fn check_meddling(seed: u64) -> List<Text> {
+  var rng = random.new(seed), app = App.new(), texts = List<Text>()
+  for _ in 0..4 {
+    for _ in 0..12 {
+      app.move_cursor(houses: rng.below(6), hours: rng.below(24))
+      if rng.below(3) == 0 { app.move_meal() } else { app.toggle_flap() }
+    }
+
+    app.skip_to_tomorrow()
+    for _ in 0..rng.below(1440) { app.beat() }
+    texts.append(check_drawing(app))
+  }
+
+  texts
+}
+
+test "every slot is drawn as it's recorded, whatever the player does" (seed: u64) {
+  _ = check_meddling(seed)
+}
+
+test "those games have crowded slots both with and without a missed outing" {
+  texts = [1, 2, 3, 4, 5, 6, 7, 8].flat_map(seed => check_meddling(u64(seed)))
+  for ending in ["+", "+!"] { expect texts.any(text => text.ends_with(ending)) }
 }
 
 test "a crowded slot's ! has the color of the cat that missed, and not of one that was there" {
