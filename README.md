@@ -10,7 +10,7 @@ Build it, and run it in a terminal of at least 80 by 24:
 ## Playing
 Peace is three days running with no standoff, and no outing or meal missed. The top line charts each day's troubles.
 
-The timetable has a row for each garden and a column for each hour. A capital is a cat that stayed, a small letter one that passed, and bold one that came the day before too. Red is a standoff, `!` a missed outing, and `+` means that there's more than fits. Clem's demands are arrows below it, up for out and down for in. At first the diary can only say "Who knows why?" of them. After a day it guesses, and after two it knows, even if she missed her turn on those days:
+The timetable has a row for each garden and a column for each hour. A capital is a cat that stayed, a small letter one that passed, and bold one that came the day before too. Red is a standoff, `!` a missed outing, and `+` means that there's more than fits. A crowded slot keeps one `!`, as in `c+!`. Clem's demands are arrows below it, up for out and down for in. At first the diary can only say "Who knows why?" of them. After a day it guesses, and after two it knows, even if she missed her turn on those days:
 
     3 21:06 Clem wants out. It's her turn at the catmint.
     3 21:14 Clem wants in. She smelled Admiral, who uses the sunny shed at 20:00.
@@ -60,7 +60,7 @@ Other tests cover:
 - That each day's tally has all of its troubles.
 - That peace can be won from the keyboard, and doesn't come from doing nothing or from shutting the cats in.
 - The explanations of Clem's demands, even after midnight, and their loss after a week.
-- The diary's wording, the keys and the screens, and that the answer to a key is true for as long as it's shown. The timetable and the picture are read back and compared with the records.
+- The diary's wording, the keys and the screens, and that the answer to a key is true for as long as it's shown. The timetable and the picture are read back and compared with the records, and each missed outing of the last 24 hours has to have a `!` in its slot.
 
 To search longer games, run `stet test src/audit.tests --for 5m`. Indexes and arithmetic that the compiler couldn't show to be safe are checked at run time.
 

@@ -74,18 +74,13 @@ fn slot_runs(app: App, garden: Garden, hour: Hour) -> List<Run> {
       runs.push(Run { text, style: Style { ..style, underline: slot.had_standoff } })
     }
 
-    for cat in Cat.all.filter(cat => slot.was_missed_by[Int(cat)]) {
-      runs.push(Run {
-        text: "!",
-        style: Style { ..palette.for_cat(cat), background: filler.background },
-      })
-    }
+    misses = Cat.all.filter(cat => slot.was_missed_by[Int(cat)]).map(cat => Run {
+      text: "!",
+      style: Style { ..palette.for_cat(cat), background: filler.background },
+    })
 
+    runs = fit(runs, misses, more: Run { text: "+", style: filler })
     if runs.is_empty() { runs.push(Run { text: "·", style: filler }) }
-    if runs.size > hour_width {
-      runs.truncate(hour_width - 1)
-      runs.push(Run { text: "+", style: filler })
-    }
   }
 
   while runs.size < hour_width { runs.push(Run { text: " ", style: filler }) }
@@ -94,6 +89,16 @@ fn slot_runs(app: App, garden: Garden, hour: Hour) -> List<Run> {
   }
 
   runs
+}
+
+// As many of a slot's signs as there's room for.
+fn fit(cats: [Run], misses: [Run], more: Run) -> List<Run> {
+  // A missed outing is never crowded out.
+  claim result.size <= hour_width and (misses.is_empty() or result.has(misses[0]))
+
+  signs = cats + misses
+  if signs.size <= hour_width { return signs }
+  if misses.is_empty() { [signs[0], signs[1], more] } else { [signs[0], more, misses[0]] }
 }
 
 pub const house_height = 2

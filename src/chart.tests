@@ -94,9 +94,22 @@ test "every slot is drawn as it's recorded, whatever the player does" (seed: u64
   _ = check_meddling(seed)
 }
 
-test "those games have crowded slots both with and without a missed outing" {
-  texts = [1, 2, 3, 4, 5, 6, 7, 8].flat_map(seed => check_meddling(u64(seed)))
-  for ending in ["+", "+!"] { expect texts.any(text => text.ends_with(ending)) }
+test "some of those games have a crowded slot" {
+  expect check_meddling(each(2, 9, 24)).any(text => text.ends_with("+!"))
+}
+
+// Digits stand for different cats' `!`. No garden on this street gets four cats in an hour.
+fn fitted(cats: Str, misses: Str) -> Text {
+  signs = [cats, misses].map(text => text.char_list().map(char => Run { text: "{char}" }))
+  fit(signs[0], signs[1], more: Run { text: "+" }).map(run => run.text).join("")
+}
+
+test fitted {
+  "abc", ""  => "abc"
+  "abcd", "" => "ab+"
+  "a", "12"  => "a12"
+  "ab", "12" => "a+1"
+  "abc", "1" => "a+1"
 }
 
 test "a crowded slot's ! has the color of the cat that missed, and not of one that was there" {
