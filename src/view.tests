@@ -154,6 +154,24 @@ test "w puts a walkway up or takes it down, or says why it can't" {
   expect not player.press(up + up + "w" + up + "w").contains("═")
 }
 
+test "w wastes no timber on the shed, and says so even when there's none left" {
+  var player = Player.new()
+  refusal = "No cat needs to get past the sunny shed."
+  screen = player.press("w")
+  expect screen.contains(refusal) and not screen.contains("═")
+  expect player.press(up + "w").contains("past the bird table is up. There's timber for 1 more.")
+  expect player.press(down + down + "w").contains("pond is up. There's timber for 0 more.")
+  expect player.press(up + "w").contains(refusal)
+  expect player.press(down + down + "w")
+    .contains("There's no timber left. Take another walkway down first.")
+}
+
+test "w has its own answer at the ends of the row" {
+  var player = Player.new()
+  expect player.press(up.repeat(each(2, 3)) + "w")
+    .contains("No cat needs to get past a garden at the end of the row.")
+}
+
 test "o answers your cat, wherever the cursor is" {
   var player = Player.new()
   expect player.wait(10).contains("1 00:06 Clem wants out. Who knows why?")
