@@ -33,6 +33,16 @@ spec fn cats_take_one_step(before: Street, after: Street) -> Bool {
   }
 }
 
+// Some cat has its home on one side of the garden, and an outing on the other.
+spec fn is_on_a_route(garden: Garden) -> Bool {
+  any cat: Cat {
+    any outing: Outing {
+      (home, here, haunt) = (Int(cat.home), Int(garden), Int(cat.haunt(outing)))
+      home < here < haunt or haunt < here < home
+    }
+  }
+}
+
 // A round changes only at midnight, and only in ways that the cat's day accounts for.
 spec fn rounds_are_explained(before: Street, after: Street) -> Bool {
   every cat: Cat {

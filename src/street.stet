@@ -52,6 +52,9 @@ pub type Street {
   minds: [Mind; 6],
 }
   claim @walkways.count(is_built => is_built) <= 2 and not @walkways[0] and not @walkways[5]
+  claim every garden: Garden {
+    if @walkways[Int(garden)] { is_on_a_route(garden) }
+  }
   claim every place in @places {
     if place is :walkway(garden) { @walkways[Int(garden)] }
   }
@@ -119,6 +122,14 @@ pub fn Street.spare_walkways(self) -> Int { max_walkways - @walkways.count(is_bu
 
 // Builds a walkway along the top of a garden's back fence, or takes down the one that's there.
 pub fn Street.toggle_walkway(edit self, garden: Garden) {
+  claim succeeds
+    == (is_on_a_route(garden)
+      and not (old @places).has(:walkway(garden))
+      and ((old @walkways)[Int(garden)] or (old @walkways).count(is_built => is_built) < 2))
+  claim every other: Garden {
+    (@walkways[Int(other)] != (old @walkways)[Int(other)]) == (succeeds and other == garden)
+  }
+
   if garden is :heap | :grass { fail WalkwayProblem.leads_nowhere }
   if @places.has(:walkway(garden)) { fail WalkwayProblem.cat_on_it }
   if not @has_walkway(garden) and @spare_walkways() == 0 { fail WalkwayProblem.no_timber }

@@ -198,6 +198,26 @@ test "a walkway takes a cat past a garden that it's crossing, but not past its h
   expect street.marks.read(:birds, :admiral, street.now) is none
 }
 
+test "a walkway that goes up is used, and none is refused in a garden that a cat goes through" {
+  garden = each(Garden.all)
+  trails = Cat.all.map(cat => {
+    var street = street_of([cat])
+    street.toggle_walkway(garden) catch _ {}
+    street.trail(cat, until: 23)
+  })
+
+  var street = Street.new()
+  street.toggle_walkway(garden) catch _ {}
+  expect street.has_walkway(garden) == trails.any(trail => trail.has(:walkway(garden)))
+  for trail in trails {
+    for at in 1..trail.size - 1 {
+      if trail[at - 1] is :garden(from) and trail[at + 1] is :garden(to) and from != to {
+        expect trail[at] != :garden(garden)
+      }
+    }
+  }
+}
+
 test "there's timber for two walkways, which can be moved when no cat is on them" {
   var street = street_of([:admiral])
   expect street.toggle_walkway(each(:heap, :grass)) fails :leads_nowhere
