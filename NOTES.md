@@ -1,7 +1,7 @@
 # Notes
 
 ## Open questions about the spec
-- **Should a walkway by the sunny shed be refused?** It's allowed and uses up timber, but no cat's route crosses that garden, and it's where the cursor starts. It could be refused, as at the ends of the row.
+None.
 
 ## Rules that must always hold
 1. A cat changes its round only because of scents, meals and meetings that it has experienced.
@@ -12,6 +12,7 @@
 6. Peace can be reached, but not by shutting the cats in.
 7. None of yesterday's demands still says "Who knows why?", and no explanation says more than the timetable has seen.
 8. Every missed outing in the hours that the timetable shows has a `!` in its slot.
+9. A walkway can stand only where some cat would use it.
 
 ## Other rules that a player would notice
 - The street is the same in every game, and nothing in it is random. Clem's and Duchess's flaps start locked from 22:00 to 06:00.
@@ -32,6 +33,7 @@
 - A demand is explained only by what the timetable has seen in the last seven finished days. One day that bears it out gives a guess, two give the reason, and older demands lose their explanations.
 - A day bears out Clem's turn at a garden if, in that outing's two hours, the timetable has her or her own `!` there. It bears out a scare if it has the other cat in that garden at that hour. A day counts once.
 - A slot with more than three signs shows its first two cats and `+`. If any sign is a `!`, it shows the first cat, `+`, and one `!` in the colour of the first cat that missed.
-- Cats on a walkway don't meet, mark or sniff. There can't be one at either end of the row, and one can't be taken down under a cat.
+- Cats on a walkway don't meet, mark or sniff. One can't be taken down under a cat.
+- A walkway is refused at a garden that no cat crosses between its home and one of its outings' gardens. That's the sunny shed, and the ends of the row, which have a refusal of their own. Both are given even when there's no timber left.
 - The answer to a key stays under the timetable until the cursor moves, another answer replaces it, or the player presses space or `n`.
 - Time stops for the help, for a terminal that's too small, and when peace is announced.

@@ -21,7 +21,7 @@ The timetable has a row for each garden and a column for each hour. A capital is
 | arrows | Choose a house and an hour |
 | `f` | Lock or open that house's flap for that hour, every day |
 | `m` | Move its breakfast (05:00 to 10:00) or supper (15:00 to 19:00) to that hour. Once the cat has eaten at the new hour, its outing follows that from the next day |
-| `w` | Put up or take down a walkway, by which cats pass that garden without entering it. There's timber for two |
+| `w` | Put up or take down a walkway, by which cats pass that garden without entering it. There's timber for two, and they can go only where a cat crosses: the bird table, the pond or the catmint |
 | `o` | Open Clem's flap for the hour that it is now |
 | space, `+`, `-`, `n` | Pause, speed up, slow down, skip to the next day |
 | `c`, `d`, `?`, Esc | Clem's demands, the diary, help, back to the street |
@@ -38,7 +38,7 @@ These hold for every minute that passes, and for every change that the player ma
 - **Each meal is served in the first minute that it's due, and not again that day,** however it's moved. It can be moved to any of its hours and no others, and it stays there until it's moved again. The food stays in the bowl until it's eaten or the diary reports it as missed.
 - **An outing with under 15 minutes at its garden is reported as missed,** so shutting a cat in can't hide it. The outlook is peace exactly when the last three days' tallies have no troubles.
 - **The timetable records each minute once, as it was.** It counts exactly the cats that were in each garden, marks a standoff or a missed outing only where and when the diary has one, and keeps the last seven finished days unchanged.
-- There are at most two walkways, none at an end of the row, and a cat is never on one that isn't there.
+- **A walkway stands only between some cat's home and one of its haunts.** It can always be put up there while there's timber. There are at most two, and a cat is never on one that isn't there.
 
 ### Where the proofs stop
 - They're about the street's and the timetable's records, and not the words or the screens that are made from them. So the timetable's lookups and each day's tally are only tested.
@@ -57,6 +57,7 @@ src/audit.tests plays at random while an onlooker notes where each cat is, and k
 
 Other tests cover:
 - That cats do turn back and move their outings, and which hour they choose. One that loses a standoff on the same outing four days running has moved it, unless it's beaten at the other hours too.
+- That some cat does use each walkway that can be put up.
 - That each day's tally has all of its troubles.
 - That peace can be won from the keyboard, and doesn't come from doing nothing or from shutting the cats in.
 - The explanations of Clem's demands, even after midnight, and their loss after a week.

@@ -103,6 +103,7 @@ pub fn App.toggle_walkway(edit self) {
   @street.toggle_walkway(garden) catch problem {
     @notice = match problem {
       :leads_nowhere => "No cat needs to get past a garden at the end of the row."
+      :never_crossed => "No cat needs to get past the {garden.title}."
       :no_timber => "There's no timber left. Take another walkway down first."
       :cat_on_it => "There was a cat on that walkway. Try again once it has gone by."
     }

@@ -96,6 +96,7 @@ fn true_notices(app: App) -> List<Text> {
     notices.push("{cat.title}'s {meal.name} is now at {hour_text(hour)}.")
   }
 
+  if garden == :shed { notices.push("No cat needs to get past the sunny shed.") }
   if spare == 0 {
     notices.push("There's no timber left. Take another walkway down first.")
   }

@@ -67,6 +67,13 @@ pub table Outing | title: Str       | follows: Meal? {
 // The garden that a cat visits on each outing. It changes when it goes, but never where.
 pub fn Cat.haunt(self, outing: Outing) -> Garden { haunts(self)[Int(outing)] }
 
+// Whether any cat goes through this garden, between its home and one of its haunts.
+pub fn Garden.is_crossed(self) -> Bool {
+  Cat.all.any(cat => haunts(cat).any(haunt => {
+    self != cat.home and self != haunt and @is_between(cat.home, haunt)
+  }))
+}
+
 // These are balanced against the mealtimes below, so that the cats settle most of their quarrels by
 // themselves and need the player for the rest.
 table haunts(cat: Cat) -> [Garden; 3] {

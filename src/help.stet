@@ -35,7 +35,7 @@ pub fn show() {
       "w",
       """
         puts a walkway along its fence, so that cats can pass the garden without setting foot in
-        it. There's timber for two.
+        it, if any cat needs to. There's timber for two.
         """,
     )
   }))

@@ -27,7 +27,7 @@ pub const max_walkways = 2
 // so it meets nobody, and neither leaves nor reads marks.
 pub type Place = indoors | garden(Garden) | walkway(Garden)
 
-pub type WalkwayProblem = leads_nowhere | no_timber | cat_on_it
+pub type WalkwayProblem = leads_nowhere | never_crossed | no_timber | cat_on_it
 
 // What a cat is in the middle of.
 pub data Activity {
@@ -131,6 +131,7 @@ pub fn Street.toggle_walkway(edit self, garden: Garden) {
   }
 
   if garden is :heap | :grass { fail WalkwayProblem.leads_nowhere }
+  if not garden.is_crossed() { fail WalkwayProblem.never_crossed }
   if @places.has(:walkway(garden)) { fail WalkwayProblem.cat_on_it }
   if not @has_walkway(garden) and @spare_walkways() == 0 { fail WalkwayProblem.no_timber }
   @walkways[Int(garden)] = not @has_walkway(garden)

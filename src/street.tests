@@ -176,7 +176,9 @@ test "a cat that's beaten in both hours of its middle choice doesn't stay there 
 test "a walkway takes a cat past a garden that it's crossing, but not past its haunt" {
   var street = street_of([:admiral, :biscuit])
   street.toggle_walkway(:birds)
-  street.toggle_walkway(:shed)
+  street.run_until(1, 9)
+  expect street.trail(:admiral, until: 11)
+    == [:indoors, :garden(:heap), :garden(:birds), :garden(:heap), :indoors]
 
   // Biscuit has an early stroll, and is then locked out in the garden that Admiral has to cross.
   expect street.move_meal(:biscuit, :supper, 15)

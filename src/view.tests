@@ -147,11 +147,11 @@ test "m moves whichever meal can be served at the cursor's hour" {
 
 test "w puts a walkway up or takes it down, or says why it can't" {
   var player = Player.new()
-  expect player.press("w").contains("╒════════════╕")
-  expect player.press(down + "w").contains("past the pond is up. There's timber for 0 more.")
+  expect player.press(up + "w").contains("╒════════════╕")
+  expect player.press(down + down + "w").contains("past the pond is up. There's timber for 0 more.")
   expect player.press(down + "w").contains("no timber left")
   expect player.press(down + "w").contains("end of the row")
-  expect not player.press(up + up + "w" + up + "w").contains("═")
+  expect not player.press(up + up + "w" + up + up + "w").contains("═")
 }
 
 test "w wastes no timber on the shed, and says so even when there's none left" {
