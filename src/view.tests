@@ -240,6 +240,19 @@ test "a demand loses its explanation when its day drops off the timetable" {
   expect first.starts_with("2 00:06 Clem wants out. It's her turn at the bird table.")
 }
 
+test "a long entry can be read to its end after a thousand days" {
+  set_time_limit(120s)
+  var player = Player.new()
+  for _ in 0..1000 { player.app.skip_to_tomorrow() }
+  for page in ["c", "d"] {
+    _ = player.press(page)
+    words = player.listed().join(" ").words().list().join(" ")
+    expect words.contains(
+      "1000 10:14 Clem wants in. She smelled Duchess, who uses the sunny shed at 09:00."
+    )
+  }
+}
+
 test "the title bar charts each day's troubles, and says how they're going" {
   var player = Player.new()
   expect row(player.press("n"), "Out").contains("Troubles █ 25, too soon to say")
