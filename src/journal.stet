@@ -8,10 +8,12 @@ import ./demand
 import ./diary { Entry }
 import ./palette
 
-// As many of the newest entries as there's room for.
+// As many of the newest entries as there's room to show whole.
 pub fn latest(app: App) {
-  ui.with_size((_, rows) => {
-    for entry in app.street.diary.last_items(rows) { line(app, entry) }
+  ui.with_size((columns, rows) => {
+    var entries = app.street.diary.last_items(rows)
+    while entries.sum(entry => height(app, entry, columns)) > rows { entries = entries[1..] }
+    for entry in entries { line(app, entry) }
   })
 }
 
@@ -27,17 +29,29 @@ pub fn demands(app: App) {
   ui.scroll_list("demands", asked.size, follows_end: true, index => line(app, asked[index]))
 }
 
+// A long entry goes on under its words, so that an hour at its end isn't taken for a new entry's.
 fn line(app: App, entry: Entry) {
-  var runs: List<Run> = [
-    Run { text: "{day_of(entry.at)} {time_text(entry.at)} ", style: palette.faint },
-    Run { text: entry.event.words(), style: style_of(entry) },
-  ]
+  ui.row(() => {
+    ui.label(stamp(entry), style: palette.faint, width: :fixed(stamp(entry).size))
+    ui.styled_text(words(app, entry), width: :fill)
+  })
+}
+
+// How many rows `line` takes.
+fn height(app: App, entry: Entry, columns: Size) -> Size {
+  tui.wrap(words(app, entry), columns - stamp(entry).size).size
+}
+
+fn stamp(entry: Entry) -> Text { "{day_of(entry.at)} {time_text(entry.at)} " }
+
+fn words(app: App, entry: Entry) -> List<Run> {
+  var runs: List<Run> = [Run { text: entry.event.words(), style: style_of(entry) }]
   if entry.event is :asked(it) and app.timetable.covers(entry.at) {
     style = Style { italic: true, dim: demand.insight(it, app.timetable) != :certain }
     runs.push(Run { text: " {demand.explain(it, app.timetable)}", style })
   }
 
-  ui.styled_text(runs, wraps: false)
+  runs
 }
 
 fn style_of(entry: Entry) -> Style {

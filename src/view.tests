@@ -246,6 +246,7 @@ test "a long entry can be read to its end after a thousand days" {
   for _ in 0..1000 { player.app.skip_to_tomorrow() }
   for page in ["c", "d"] {
     _ = player.press(page)
+    _ = player.press(up)  // In the diary, it begins just above the last screenful.
     words = player.listed().join(" ").words().list().join(" ")
     expect words.contains(
       "1000 10:14 Clem wants in. She smelled Duchess, who uses the sunny shed at 09:00."
