@@ -34,6 +34,7 @@ These hold for every minute that passes, and for every change that the player ma
 - **A cat changes its round only at midnight, because of what it experienced that day.** A mealtime changes only to the hour at which a meal that it ate was put in its bowl. An outing moves only to the hour after a new mealtime, or because, during that outing, the cat lost a standoff or backed off from a mark that was left in the outing's hours. Winning alone never moves it.
 - **A cat remembers only what happened to it.** That's a meeting only if both cats were in that garden, a scent only if it was in a garden that had that mark, and a meal only if it was indoors with that food in its bowl. The older days by which it picks a new hour hold nothing else.
 - **A mark is left only by a cat that's in that garden,** every cat in a garden leaves one, and it lasts four hours.
+- **No scent scares a cat that's going home,** whether it's time to leave or it's still running from its last scare.
 - **The diary only grows, and its entries are dated when they happen.** A cat that "turns back" was in that garden, with a fresh mark of that bolder cat's. A round that's said to have changed did so, and the cause that's given is one of those meals, standoffs or marks. Clem asks to go out only from indoors, and to come in only from her own garden. A scare that she gives as her reason really happened, and the diary has no other of hers between that minute and the demand.
 - **Each meal is served in the first minute that it's due, and not again that day,** however it's moved. It can be moved to any of its hours and no others, and it stays there until it's moved again. The food stays in the bowl until it's eaten or the diary reports it as missed.
 - **An outing with under 15 minutes at its garden is reported as missed,** so shutting a cat in can't hide it. The outlook is peace exactly when the last three days' tallies have no troubles.

@@ -146,6 +146,7 @@ fn Onlooker.check_fright(edit self, event: Event, now: Int) {
 
   if event is :turned_back(cat, rival, garden) {
     expect cat != rival and not @is_scared(cat, now)
+    expect Outing.all.any(outing => @is_due_out(cat, outing, now))  // It wasn't going home.
     expect @place(cat, now) == :garden(garden) and @place(cat, now - 1) != :garden(garden)
     expect @places.last_items(cat.caution).any(places => places[Int(rival)] == :garden(garden))
     @frights[Int(cat)].push(Fright { at: now, contact: :scent, rival })
@@ -187,15 +188,20 @@ fn Onlooker.check_company(self, cat: Cat, now: Int) {
   expect Cat.all.all(other => other == cat or @place(other, now) != here or @is_scared(other, now))
 }
 
+// It's past the cat's time to set out, and not yet its time to leave for home.
+fn Onlooker.is_due_out(self, cat: Cat, outing: Outing, now: Int) -> Bool {
+  minute = now % 1440 - @street.round(cat).start(outing) * 60
+  way_home = 5 * (Int(cat.haunt(outing)) - Int(cat.home)).abs() + 8
+  cat.dawdle <= minute < 120 - way_home
+}
+
 // Time at the haunt counts unless the cat is scared, isn't due out yet or should have left for
 // home.
 fn Onlooker.watch_outing(edit self, cat: Cat, outing: Outing, now: Int) {
   minute = now % 1440 - @street.round(cat).start(outing) * 60
-  haunt = cat.haunt(outing)
-  way_home = 5 * (Int(haunt) - Int(cat.home)).abs() + 8
-  is_there = @place(cat, now) == :garden(haunt) and not @is_scared(cat, now)
+  is_there = @place(cat, now) == :garden(cat.haunt(outing)) and not @is_scared(cat, now)
   if cat == :clem and minute == cat.dawdle { @last_turn = (outing, now - minute) }
-  if is_there and cat.dawdle <= minute < 120 - way_home { @minutes_at_haunt[Int(cat)] += 1 }
+  if is_there and @is_due_out(cat, outing, now) { @minutes_at_haunt[Int(cat)] += 1 }
   if minute == 119 and replace(edit @minutes_at_haunt[Int(cat)], 0) < 15 {
     @missed_outings.push(Entry { at: now, event: :missed_outing(cat, outing) })
   }

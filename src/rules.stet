@@ -79,6 +79,16 @@ spec fn are_together(street: Street, one: Cat, other: Cat, garden: Garden) -> Bo
   one != other and street.place(one) == :garden(garden) and street.place(other) == :garden(garden)
 }
 
+// One of the cat's outings is under way, and it isn't yet time to leave for home. That takes five
+// minutes for each garden, counting both ends, and three at the flap.
+spec fn is_due_out(street: Street, cat: Cat) -> Bool {
+  any outing: Outing {
+    minute = street.now % 1440 - street.round(cat).start(outing) * 60
+    gardens = (Int(cat.haunt(outing)) - Int(cat.home)).abs() + 1
+    cat.dawdle <= minute < 120 - (5 * gardens + 3)
+  }
+}
+
 // The cat is in that garden, where there's a bolder cat's mark that's fresh enough to alarm it.
 spec fn smells_danger(street: Street, cat: Cat, rival: Cat, garden: Garden) -> Bool {
   street.place(cat) == :garden(garden)
@@ -114,8 +124,9 @@ spec fn is_true(before: Street, after: Street, event: Event) -> Bool {
     :standoff(winner, loser, garden) => are_together(after, winner, loser, garden)
       and loser.gives_way_to(winner, garden)
       and was_just_scared(after, loser)
-    :turned_back(cat, rival, garden) =>
-      smells_danger(after, cat, rival, garden) and was_just_scared(after, cat)
+    :turned_back(cat, rival, garden) => smells_danger(after, cat, rival, garden)
+      and is_due_out(after, cat)
+      and was_just_scared(after, cat)
     :shifted(cat, shift) =>
       mind.is_true_shift(shift, before.round(cat), after.round(cat), before.minds[Int(cat)].today)
     :asked(demand) => is_true_demand(before, after, demand)
@@ -147,7 +158,8 @@ spec fn adds_only(before: Street, after: Street, phase: Phase) -> Bool {
 }
 
 // Whether the cat is where it would have to be, this minute, to have this encounter. It backs off
-// from a meeting only if it's the loser, and from a mark only if that's fresh and a bolder cat's.
+// from a meeting only if it's the loser, and from a mark only if that's fresh and a bolder cat's,
+// and it isn't time to go home.
 spec fn is_witness(street: Street, cat: Cat, it: Encounter) -> Bool {
   it.at == street.now and match it.contact {
     :meeting => are_together(street, cat, it.rival, it.garden)
@@ -157,7 +169,9 @@ spec fn is_witness(street: Street, cat: Cat, it: Encounter) -> Bool {
       and it.rival != cat
       and street.marks.read(it.garden, it.rival, street.now) == it.rival_at
       and if it.backed_off {
-        cat.gives_way_to(it.rival, it.garden) and street.now - it.rival_at < cat.caution
+        cat.gives_way_to(it.rival, it.garden)
+          and street.now - it.rival_at < cat.caution
+          and is_due_out(street, cat)
       }
   }
 }
@@ -177,11 +191,13 @@ spec fn remembers_only_what_happened(before: Street, after: Street) -> Bool {
   }
 }
 
+// A new scare happened in this minute, to a cat that wasn't still running home from the last one.
 spec fn scares_are_real(before: Street, after: Street) -> Bool {
   every cat: Cat {
     scare = last_scare(after, cat)
+    was_running = last_scare(before, cat) is some(last) and after.now < last.at + 30
     scare == last_scare(before, cat)
-      or (scare is some(it) and it.backed_off and is_witness(after, cat, it))
+      or (scare is some(it) and it.backed_off and is_witness(after, cat, it) and not was_running)
   }
 }
 

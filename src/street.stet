@@ -389,6 +389,7 @@ fn Street.confront(edit self, cat: Cat, rival: Cat) {
 fn Street.meet(edit self, cat: Cat, rival: Cat, garden: Garden, backed_off: Bool) {
   proved require are_together(self, cat, rival, garden)
   proved require backed_off == cat.gives_way_to(rival, garden)
+  proved require not (backed_off and @is_scared(cat))
 
   @encounter(cat, Encounter {
     contact: :meeting,
@@ -419,6 +420,7 @@ fn Street.sniff(edit self, cat: Cat, rival: Cat) {
 
 fn Street.encounter(edit self, cat: Cat, encounter: Encounter) {
   proved require is_witness(self, cat, encounter)
+  proved require not (encounter.backed_off and @is_scared(cat))
 
   @minds[Int(cat)].notice(:encounter(encounter))
   if encounter.backed_off { @activities[Int(cat)].last_scare = encounter }

@@ -225,6 +225,15 @@ test "a demand that's always refused is explained by the turns that she missed" 
   expect diary.has("1 19:06 Clem wants out. Something to do with the catmint?")
 }
 
+test "your cat doesn't turn back from a scent on her way home" {
+  var player = Player.new()
+  _ = player.press(left.repeat(4) + "f" + up + up + left + "f" + down.repeat(3) + "wn")
+  expect player.app.street.is_locked(:clem, 20) and player.app.street.is_locked(:admiral, 19)
+  about_clem = player.read_diary().filter(line => line.contains("Clem"))
+  at = about_clem.find("1 20:20 Clem wants in. Something to do with Eric?") else panic("no scare")
+  expect about_clem[at + 1] == "1 20:55 Clem wants in. Something to do with the catmint?"
+}
+
 test "a demand loses its explanation when its day drops off the timetable" {
   // She meets Admiral on the first evening, and he goes on using the shed at that hour.
   var player = Player.new()
