@@ -34,6 +34,7 @@ None.
 - A demand is explained only by what the timetable has seen in the last seven finished days. One day that bears it out gives a guess, two give the reason, and older demands lose their explanations.
 - A day bears out Clem's turn at a garden if, in that outing's two hours, the timetable has her or her own `!` there. It bears out a scare if it has the other cat in that garden at that hour. A day counts once.
 - A slot with more than three signs shows its first two cats and `+`. If any sign is a `!`, it shows the first cat, `+`, and one `!` in the colour of the first cat that missed.
+- With the cursor on a slot that has a `!`, the line under the timetable names every cat that missed a turn there.
 - Cats on a walkway don't meet, mark or sniff. One can't be taken down under a cat.
 - A walkway is refused at a garden that no cat crosses between its home and one of its outings' gardens. That's the sunny shed, and the ends of the row, which have a refusal of their own. Both are given even when there's no timber left.
 - Every diary entry can be read whole at 80 columns, on any day. One that's too long for a row goes on under its own words, and the street page leaves out an older entry rather than show a part of it.

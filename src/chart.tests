@@ -31,6 +31,21 @@ fn check_missed_outings(app: App, frame: Frame) {
   }
 }
 
+// With the cursor on any slot, the line below names just the cats that missed a turn there.
+fn check_cursor_words(edit app: App) {
+  for _ in Garden.all {
+    for _ in 0..24 {
+      slot = app.timetable.latest(app.cat.home, app.hour) else panic("a watched hour is missing")
+      words = cursor_words(app)
+      named = Cat.all.map(cat => words.contains(cat.title) and words.ends_with("missed a turn."))
+      expect named == slot.was_missed_by
+      app.move_cursor(houses: 0, hours: 1)
+    }
+
+    app.move_cursor(houses: 1, hours: 0)
+  }
+}
+
 // Returns the text of every slot.
 fn check_drawing(app: App) -> List<Text> {
   var frame = Frame.new((80, height)), texts = List<Text>()
@@ -84,6 +99,7 @@ fn check_meddling(seed: u64) -> List<Text> {
 
     app.skip_to_tomorrow()
     for _ in 0..rng.below(1440) { app.beat() }
+    check_cursor_words(edit app)
     texts.append(check_drawing(app))
   }
 

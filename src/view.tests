@@ -335,3 +335,10 @@ test "a missed outing is marked even in a crowded slot" {
   expect slot(screen, "3 shed", 9) == "c+!" and slot(screen, "4 pond", 9) == "de!"
   expect screen.contains("The sunny shed at 09:00: Eric missed a turn.")
 }
+
+test "the line under the timetable names both cats that missed a turn in one slot" {
+  var player = Player.new()
+  screen = player.press(up + up + "f" + right + "f" + down + "f" + left + "fn" + up + right)
+  expect slot(screen, "1 heap", 1) == "!! "
+  expect screen.contains("The compost heap at 01:00: Admiral and Biscuit missed a turn.")
+}
