@@ -13,7 +13,7 @@ None.
 7. None of yesterday's demands still says "Who knows why?", and no explanation says more than the timetable has seen.
 8. Every missed outing in the hours that the timetable shows has a `!` in its slot.
 9. A walkway can stand only where some cat would use it.
-10. No scent stops a cat that's going home, whether it's scared or its outing is over.
+10. No scent stops a cat that's going home, whether it's scared or it's time to leave.
 
 ## Other rules that a player would notice
 - The street is the same in every game, and nothing in it is random. Clem's and Duchess's flaps start locked from 22:00 to 06:00.
