@@ -14,6 +14,9 @@ None.
 8. Every missed outing in the hours that the timetable shows has a `!` in its slot.
 9. A walkway can stand only where some cat would use it.
 10. No scent stops a cat that's going home, whether it's scared or it's time to leave.
+11. If a day begins with every cat indoors and the rounds page says "No snags.", and the player then changes nothing, that day has no trouble.
+12. An outing that isn't shown as still to be learned is at the hours that the cat really keeps.
+13. Looking at the rounds page changes nothing on the street, and teaches no cat anything.
 
 ## Other rules that a player would notice
 - The street is the same in every game, and nothing in it is random. Clem's and Duchess's flaps start locked from 22:00 to 06:00.
@@ -38,5 +41,11 @@ None.
 - Cats on a walkway don't meet, mark or sniff. One can't be taken down under a cat.
 - A walkway is refused at a garden that no cat crosses between its home and one of its outings' gardens. That's the sunny shed, and the ends of the row, which have a refusal of their own. Both are given even when there's no timber left.
 - Every diary entry can be read whole at 80 columns, on any day. One that's too long for a row goes on under its own words, and the street page leaves out an older entry rather than show a part of it.
-- The answer to a key stays under the timetable until the cursor moves, another answer replaces it, or the player presses space or `n`.
+- The rounds page shows no rounds or snags until day 1 is over. Its keys work all the same, and are answered.
+- It shows each meal at the hour that's set, and each outing where the cat's round has it now. But while a meal is set for another hour than the cat expects, the outing after it is shown an hour after the meal as set, and marked as still to be learned. Snags are worked out from the outings as shown.
+- The page doesn't look ahead to midnight. So a meal that's moved, eaten and moved back is no snag that day, and is one to learn the next.
+- An outing needs the cat's own garden, the one that it's going to, and each one between them that has no walkway. A clash is listed at the first hour that two outings share, a locked flap once for an outing at its first locked hour, and a meal to learn at the hour that's set.
+- Snags are listed by hour. Within an hour, clashes come first, then flaps, then meals, each in the house order of the first cat named and then of the second. Every one can be read whole at 80 by 24.
+- A snag is only a warning. It isn't in the diary, and doesn't count towards troubles or peace.
+- The answer to a key stays under the timetable, or under the rounds, until the cursor moves, another answer replaces it, or the player presses space or `n`.
 - Time stops for the help, for a terminal that's too small, and when peace is announced.
