@@ -103,6 +103,9 @@ pub fn Street.toggle_flap(edit self, cat: Cat, hour: Hour) {
   @houses[Int(cat)].toggle_flap(hour)
 }
 
+// The hour that's set for a meal, whatever the cat expects.
+pub fn Street.mealtime(self, cat: Cat, meal: Meal) -> Hour { @houses[Int(cat)].mealtime(meal) }
+
 // Returns false if the household won't serve that meal at that hour.
 pub fn Street.move_meal(edit self, cat: Cat, meal: Meal, hour: Hour) -> Bool {
   claim result == if meal == :breakfast { 5 <= hour <= 10 } else { 15 <= hour <= 19 }
