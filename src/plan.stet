@@ -1,7 +1,6 @@
 // The outings that the player plans with. They're the cats' own, except after a meal that has been
 // moved, where they're what the move will lead to.
 import ./cast { Cat, Garden, Meal, Outing }
-import ./clock { Hour }
 import ./round { outing_hours }
 import ./street { Street }
 
@@ -33,7 +32,7 @@ pub fn trip(street: Street, cat: Cat, outing: Outing) -> Trip {
 
 pub fn Trip.haunt(self) -> Garden { @cat.haunt(@outing) }
 
-pub fn Trip.includes(self, hour: Hour) -> Bool { @start <= hour < @start + outing_hours }
+pub fn Trip.includes(self, hour: Int) -> Bool { @start <= hour < @start + outing_hours }
 
 // Whether the cat has to set foot in this garden.
 pub fn Trip.needs(self, garden: Garden, street: Street) -> Bool {

@@ -1,0 +1,109 @@
+import random
+
+// The hour at which an outing is shown to begin.
+fn model_start(street: Street, cat: Cat, outing: Outing) -> Int {
+  (round, set) = (street.round(cat), street.houses[Int(cat)].mealtimes)
+  if outing == :night { return round.delays[0] }
+  meal = Int(outing) - 1
+  if set[meal] == round.mealtimes[meal] {
+    set[meal] + 1 + round.delays[meal + 1]
+  } else {
+    set[meal] + 1
+  }
+}
+
+fn model_outing(street: Street, cat: Cat, hour: Int) -> Outing? {
+  Outing.all.first_where(outing => hour - model_start(street, cat, outing) is 0 | 1)
+}
+
+// Walks from the cat's home to its haunt.
+fn model_route(street: Street, cat: Cat, hour: Int) -> List<Garden> {
+  outing = model_outing(street, cat, hour) else return []
+  var route: List<Garden> = [cat.home], here = cat.home
+  while here != cat.haunt(outing) {
+    here = here.toward(cat.haunt(outing))
+    if here == cat.haunt(outing) or not street.walkways[Int(here)] { route.push(here) }
+  }
+
+  route
+}
+
+// The list as the ticket words it, by going through the day an hour at a time.
+fn model_lines(street: Street) -> List<Text> {
+  var lines = List<Text>()
+  for hour in 0..24 {
+    stamp = "{hour.zero_pad(2)}:00"
+    for one in Cat.all {
+      for other in Cat.all.filter(cat => Int(cat) > Int(one)) {
+        both = [hour - 1, hour].map(at => Garden.all.filter(garden => {
+          model_route(street, one, at).has(garden) and model_route(street, other, at).has(garden)
+        }))
+
+        if both[1].is_empty() or not both[0].is_empty() { continue }
+        expect both[1].size <= 2  // Three would read better with a comma.
+        gardens = both[1].map(garden => garden.title).join(" and the ")
+        lines.push("{stamp} {one.title} and {other.title} both need the {gardens}.")
+      }
+    }
+
+    for cat in Cat.all.filter(cat => street.is_locked(cat, hour)) {
+      outing = model_outing(street, cat, hour) else continue
+      if model_start(street, cat, outing) == hour or not street.is_locked(cat, hour - 1) {
+        lines.push("{stamp} {cat.title}'s flap is locked during the {outing.title}.")
+      }
+    }
+
+    for cat in Cat.all {
+      for at, meal in ["breakfast", "supper"] {
+        if street.houses[Int(cat)].mealtimes[at] == hour
+            and street.round(cat).mealtimes[at] != hour {
+          lines.push("{stamp} {cat.title} has yet to learn this hour for {meal}.")
+        }
+      }
+    }
+  }
+
+  lines
+}
+
+test "the list is what the rules give, whatever the player does" (seed: u64) {
+  var rng = random.new(seed), street = Street.new()
+  for _ in 0..15 {
+    for _ in 0..4 {
+      (cat, meal) = (Cat.all[rng.below(6)], Meal.all[rng.below(2)])
+      street.toggle_flap(cat, rng.below(24))
+      _ = street.move_meal(cat, meal, meal.earliest + rng.below(6))
+    }
+
+    street.toggle_walkway(Garden.all[rng.below(6)]) catch _ {}  // A refusal is a move too.
+    for _ in 0..rng.below(1440) { street.tick() }
+
+    (snags, lines) = (all(street), model_lines(street))
+    expect snags.map(snag => snag.words()) == lines
+    expect snags.all(
+      snag => Cat.all.all(cat => snag.names(cat) == snag.words().contains(cat.title))
+    )
+
+    [clashing, locked, moved] = ["both need", "is locked", "to learn"].map(sign => {
+      lines.count(line => line.contains(sign))
+    }) else panic("there are three kinds")
+
+    expect lines.is_empty()
+      or summary(snags) == "Clashes {clashing}, locked flaps {locked}, meals to learn {moved}."
+  }
+}
+
+test "within an hour, clashes come first, then flaps and then meals" {
+  var street = Street.new()
+  for cat in [Cat.fig, Cat.clem] { street.toggle_flap(cat, 9) }
+  for cat in [Cat.biscuit, Cat.admiral] { expect street.move_meal(cat, :breakfast, 9) }
+  expect all(street).filter(snag => snag.hour == 9).map(snag => snag.words()) == [
+    "09:00 Eric and Fig both need the catmint.",
+    "09:00 Clem's flap is locked during the morning patrol.",
+    "09:00 Fig's flap is locked during the morning patrol.",
+    "09:00 Admiral has yet to learn this hour for breakfast.",
+    "09:00 Biscuit has yet to learn this hour for breakfast.",
+  ]
+}
+
+expect summary([]) == "No snags."
