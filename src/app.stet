@@ -12,7 +12,7 @@ pub table Speed | minutes: Size | arrows: Str {
   dash          | 12            | ">>>"
 }
 
-pub type Page = help | street | demands | diary
+pub type Page = help | street | rounds | demands | diary
 
 pub type App {
   pub readonly street: Street,

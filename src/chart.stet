@@ -9,7 +9,7 @@ import ./palette
 pub const height = 8
 
 const label_width = 8
-const hour_width = 3
+pub const hour_width = 3
 
 // A cat that's in a garden for fewer minutes than this is only passing, and gets a small letter.
 const minutes_to_stay = 20
@@ -51,9 +51,9 @@ fn draw_demands(edit frame: Frame, app: App, row: Int) {
   }
 }
 
-fn column_of(hour: Int) -> Int { label_width + hour * hour_width }
+pub fn column_of(hour: Int) -> Int { label_width + hour * hour_width }
 
-fn draw_hours(edit frame: Frame, app: App) {
+pub fn draw_hours(edit frame: Frame, app: App) {
   for hour in 0..hours_per_day {
     is_now = hour == hour_of(app.street.now)
     style = Style { bold: is_now, dim: not is_now, reverse: hour == app.hour }

@@ -7,6 +7,7 @@ import ./help
 import ./journal
 import ./palette
 import ./picture
+import ./planner
 import ./title_bar
 
 const beat = 50ms
@@ -34,6 +35,7 @@ fn current_page(edit app: App) {
   match app.page {
     :help => return help_page(edit app)
     :street => street_page(edit app)
+    :rounds => rounds_page(edit app)
     :demands => {
       timetable(app)
       ui.separator()
@@ -50,6 +52,7 @@ fn current_page(edit app: App) {
     ("space", "pause"),
     ("+-", "speed"),
     ("n", "next day"),
+    ("r", "rounds"),
     ("c", "Clem"),
     ("d", "diary"),
     ("?", "help"),
@@ -73,8 +76,29 @@ fn street_page(edit app: App) {
 
   timetable(app)
   ui.canvas(height: :fixed(chart.house_height), (edit frame) => chart.draw_house(edit frame, app))
-  ui.label(app.notice else chart.cursor_words(app))
+  answer_line(app)
   journal.latest(app)
+  house_keys(edit app)
+}
+
+fn rounds_page(edit app: App) {
+  if app.timetable.days_watched() == 0 {
+    ui.label("Watch the street for a day first.")
+    ui.spacer()
+    answer_line(app)
+  } else {
+    planner.rounds(app)
+    answer_line(app)
+    ui.spacer()
+  }
+
+  house_keys(edit app)
+}
+
+fn answer_line(app: App) { ui.label(app.notice else chart.cursor_words(app)) }
+
+// The street and the rounds have the same cursor, and the same keys to arrange things with.
+fn house_keys(edit app: App) {
   key_line([
     ("arrows", "house and hour"),
     ("f", "flap"),
@@ -123,6 +147,7 @@ fn arranging_keys(edit app: App) {
 }
 
 fn page_keys(edit app: App) {
+  if ui.is_pressed(:char('r')) { app.turn_to(:rounds) }
   if ui.is_pressed(:char('c')) { app.turn_to(:demands) }
   if ui.is_pressed(:char('d')) { app.turn_to(:diary) }
   if ui.is_pressed(:char('?')) { app.turn_to(:help) }

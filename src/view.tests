@@ -1,4 +1,5 @@
 // A Session runs the view with no terminal.
+import random
 import ./cast { Cat }
 
 const up = "\x1b[A"
@@ -341,4 +342,70 @@ test "the line under the timetable names both cats that missed a turn in one slo
   screen = player.press(up + up + "f" + right + "f" + down + "f" + left + "fn" + up + right)
   expect slot(screen, "1 heap", 1) == "!! "
   expect screen.contains("The compost heap at 01:00: Admiral and Biscuit missed a turn.")
+}
+
+const escape = "\x1b"
+
+// A new game that's paused, after this many skips, with the rounds page open.
+fn Player.planning(skips: Size) -> Player {
+  var player = Player.new()
+  _ = player.press(" " + "n".repeat(skips) + "r")
+  player
+}
+
+// Moves the cursor with the arrows, and presses these keys there.
+fn Player.press_at(edit self, cat: Cat, hour: Int, keys: Str) -> Text {
+  downs = down.repeat((Int(cat) - Int(@app.cat)).floor_mod(6))
+  @press(downs + right.repeat((hour - @app.hour).floor_mod(24)) + keys)
+}
+
+// The hours at which a garden's name begins, in a cat's row of the rounds.
+fn starts(screen: Str, cat: Cat) -> List<Int> {
+  hours = List.filled_by(24, hour => hour)
+  line = row(screen, cat.title).pad_end(80)
+  hours.filter(hour => Cat.all.any(it => line[8 + 3 * hour..].starts_with(it.home.name)))
+}
+
+test "r opens the rounds from any page, and r or Esc goes back to the street" {
+  var player = Player.new()
+  expect player.press("n").contains("r rounds  c Clem  d diary  ? help  q quit")
+  _ = player.press(each("", "c", "d", "?"))
+  expect player.press("r").contains("Walkways: none")
+  expect player.press(each("r", escape)).contains("3 Clem (you)")
+}
+
+test "the rounds show only once day 1 is over, and time runs on their page" {
+  var player = Player.new()
+  for _ in 0..1438 { player.app.beat() }
+  _ = player.press("r")
+  screen = player.wait(1)
+  expect screen.contains("23:59") and screen.contains("Watch the street for a day first.")
+  expect not screen.contains("Admiral") and not screen.contains("><>")
+  expect starts(player.wait(1), :admiral) == [0, 9, 19]
+  expect not player.screen().contains("Watch the street")
+}
+
+test "the rounds page shows when each cat's outings begin" {
+  var player = Player.planning(skips: 3)
+  screen = player.screen()
+  expect Cat.all.map(cat => starts(screen, cat))
+    == [[0, 9, 19], [2, 11, 20], [0, 10, 21], [0, 8, 19], [0, 10, 18], [0, 11, 20]]
+}
+
+// One player is on the street and the other on the rounds, and they press the same keys.
+test "looking at the rounds changes nothing, and their keys are the street's" (seed: u64) {
+  var rng = random.new(seed), watcher = Player.new(), planner = Player.new()
+  _ = planner.press("r")
+  keys = [up, down, left, right, right.repeat(5), "f", "m", "m", "w", "o", " ", "+", "-", "n"]
+  for _ in 0..60 {
+    (key, beats) = (keys[rng.below(keys.size)], rng.below(3))
+    _ = (watcher.press(key), planner.press(key))
+    (street, rounds) = (watcher.wait(beats), planner.wait(beats))
+    expect planner.app.street == watcher.app.street and planner.app.tallies == watcher.app.tallies
+    expect planner.app.timetable == watcher.app.timetable
+    expect (planner.app.cat, planner.app.hour) == (watcher.app.cat, watcher.app.hour)
+
+    answer = street.lines()[1 + picture.height + chart.height + chart.house_height]
+    expect planner.app.page == :rounds and rounds.lines().has(answer)
+  }
 }
