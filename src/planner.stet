@@ -1,4 +1,4 @@
-// Shows the six rounds side by side, in the timetable's columns.
+// Shows the six rounds side by side in the timetable's columns, and their snags.
 import extra/term_ui as ui
 import extra/tui { Frame, Run, Style }
 import ./app { App }
@@ -8,6 +8,7 @@ import ./clock { Hour, hours_per_day }
 import ./palette
 import ./plan
 import ./round { outing_hours }
+import ./snag
 import ./street { Street }
 
 // One has its outings and meals, and the other its flap.
@@ -70,4 +71,22 @@ fn flap_run(street: Street, cat: Cat, hour: Hour) -> Run {
 fn walkway_words(street: Street) -> Text {
   names = Garden.all.filter(garden => street.has_walkway(garden)).map(garden => garden.title)
   "Walkways: {if names.is_empty() { "none" } else { names.join(", ") }}"
+}
+
+// The count, and below it the list. The arrows belong to the cursor, so the list takes no focus.
+pub fn snags(app: App) {
+  found = snag.all(app.street)
+  ui.with_size((_, rows) => {
+    ui.row(() => {
+      ui.label(snag.summary(found), width: :fill)
+      if found.size > rows - 1 {
+        ui.label("PgUp and PgDn show the rest", style: palette.timber)
+      }
+    })
+
+    ui.scroll_list("snags", found.size, takes_focus: false, index => {
+      style = if found[index].names(app.cat) { palette.for_cat(app.cat) } else { palette.plain }
+      ui.label(found[index].words(), style)
+    })
+  })
 }

@@ -75,3 +75,16 @@ test "the two longest walkway names leave room for the legend" {
 
   expect drawn(app).text().contains("Walkways: bird table, catmint    = outing  ? to be learned")
 }
+
+test "just the lines that name the cursor's cat stand out, even with no colour" {
+  var app = App.new(), session = ui.Session.new((80, 20))
+  app.skip_to_tomorrow()
+  app.move_cursor(houses: each(0..6), hours: 5)
+  app.move_meal()
+  frame = session.render((edit provider) => with ui.View = edit provider { snags(app) })
+  bold = frame.runs().map(row => row.filter(run => run.style.bold).map(run => run.text).join(""))
+  named = frame.text().lines().filter(line => line.contains(app.cat.title))
+  expect not named.is_empty()
+  expect bold.map(line => line.trim_end()).filter(line => not line.is_empty())
+    == named.map(line => line.trim_end())
+}

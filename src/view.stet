@@ -89,7 +89,7 @@ fn rounds_page(edit app: App) {
   } else {
     planner.rounds(app)
     answer_line(app)
-    ui.spacer()
+    planner.snags(app)
   }
 
   house_keys(edit app)

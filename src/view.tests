@@ -1,6 +1,7 @@
 // A Session runs the view with no terminal.
 import random
 import ./cast { Cat }
+import ./snag
 
 const up = "\x1b[A"
 const down = "\x1b[B"
@@ -407,5 +408,174 @@ test "looking at the rounds changes nothing, and their keys are the street's" (s
 
     answer = street.lines()[1 + picture.height + chart.height + chart.house_height]
     expect planner.app.page == :rounds and rounds.lines().has(answer)
+  }
+}
+
+const page_up = "\x1b[5~"
+const page_down = "\x1b[6~"
+
+// The rows between the count and the lines of keys, without the scroll bar.
+fn snags_on(screen: Str) -> List<Text> {
+  lines = screen.lines()
+  rows = lines[17..lines.size - 2].map(line => "{line.trim_suffix("┃").trim_end()}")
+  rows.filter(row => not row.is_empty())
+}
+
+// Pages through the list from its top, as the page says to.
+fn Player.read_snags(edit self) -> List<Text> {
+  var lines = snags_on(@press(page_up.repeat(20)))
+  while @screen().contains("PgUp and PgDn show the rest") {
+    unread = snags_on(@press(page_down)).filter(line => not lines.has(line))
+    if unread.is_empty() { break }
+    lines.extend(unread)
+  }
+
+  _ = @press(page_up.repeat(20))
+  lines
+}
+
+const snags_on_day_4: List<Text> = [
+  "00:00 Duchess and Eric both need the pond and the catmint.",
+  "00:00 Duchess and Fig both need the long grass.",
+  "00:00 Clem's flap is locked during the night prowl.",
+  "00:00 Duchess's flap is locked during the night prowl.",
+  "10:00 Clem and Eric both need the sunny shed and the pond.",
+  "11:00 Eric and Fig both need the catmint.",
+  "20:00 Admiral and Biscuit both need the bird table and the sunny shed.",
+  "20:00 Duchess and Fig both need the pond.",
+  "21:00 Biscuit and Clem both need the sunny shed.",
+  "21:00 Clem and Fig both need the pond and the catmint.",
+  "22:00 Clem's flap is locked during the evening stroll.",
+]
+
+test "the snags show only once day 1 is over" {
+  var player = Player.planning(skips: 0)
+  screen = player.screen()
+  expect screen.contains("Watch the street for a day first.")
+  expect ["Clashes", "snags", "both need", "locked"].all(words => not screen.contains(words))
+  expect player.press("n").contains("Clashes 9, locked flaps 3, meals to learn 0.")
+  expect player.press(escape).contains("3 Clem (you)")
+}
+
+test "the snags of a street that's left alone are counted and listed" {
+  var player = Player.planning(skips: 3)
+  expect player.screen().contains("Clashes 8, locked flaps 3, meals to learn 0.")
+  expect player.read_snags() == snags_on_day_4
+}
+
+test "a walkway takes its garden out of the clashes of the cats that only cross it" {
+  var player = Player.planning(skips: 3), lines = copy snags_on_day_4
+  expect player.press_at(:duchess, 0, "w").contains("Walkways: pond ")
+  lines[4] = "10:00 Clem and Eric both need the sunny shed."
+  lines[9] = "21:00 Clem and Fig both need the catmint."
+  expect player.read_snags() == lines
+
+  expect player.press_at(:eric, 0, "w").contains("Clashes 7, locked flaps 3, meals to learn 0.")
+  lines[0] = "00:00 Duchess and Eric both need the pond."
+  _ = lines.remove(9)
+  expect player.read_snags() == lines
+}
+
+test "a moved meal shows at once what it will do, and moving it back undoes that" {
+  var player = Player.planning(skips: 3)
+  screen = player.press_at(:eric, 5, "m")
+  expect starts(screen, :eric) == [0, 6, 18] and row(screen, "Eric").contains("><>shed??")
+  expect screen.contains("Clashes 6, locked flaps 3, meals to learn 1.")
+  expect player.read_snags()
+    == snags_on_day_4[..4]
+      + ["05:00 Eric has yet to learn this hour for breakfast."]
+      + snags_on_day_4[6..]
+
+  restored = player.press_at(:eric, 7, "m")
+  expect starts(restored, :eric) == [0, 10, 18] and row(restored, "Eric").contains("shed==")
+  expect restored.contains("Clashes 8, locked flaps 3, meals to learn 0.")
+  expect player.read_snags() == snags_on_day_4
+}
+
+test "a cat keeps its old round on the day that its meal is moved, and has learned it by the next" {
+  var player = Player.planning(skips: 3)
+  screen = player.press_at(:eric, 5, "mn")
+  expect starts(screen, :eric) == [0, 6, 18] and row(screen, "Eric").contains("><>shed==")
+  expect screen.contains("Clashes 6, locked flaps 3, meals to learn 0.")
+  expect player.read_diary()
+    .has("4 11:59 Eric gets no time at the sunny shed on the morning patrol.")
+}
+
+test "a meal that's moved after it has been eaten takes a day longer to learn" {
+  var player = Player.planning(skips: 3)
+  for _ in 0..12 * 60 { player.app.beat() }
+  day_5 = player.press_at(:eric, 5, "mn")
+  expect day_5.contains("Day 5  00:00") and day_5.contains("meals to learn 1.")
+  expect row(day_5, "Eric").contains("><>shed??")
+  day_6 = player.press("n")
+  expect day_6.contains("meals to learn 0.") and row(day_6, "Eric").contains("><>shed==")
+}
+
+test "an outing has one line for its locked flap, at the first hour that's locked" {
+  var player = Player.planning(skips: 3)
+  lines = snags_on_day_4[..10] + ["21:00 Clem's flap is locked during the evening stroll."]
+  expect player.press_at(:clem, 21, "f").contains("locked flaps 3") and player.read_snags() == lines
+  _ = player.press_at(:clem, 20, "f")
+  expect player.read_snags() == lines
+  _ = player.press_at(:clem, 21, "f" + right + "f")
+  expect player.read_snags() == snags_on_day_4[..10]
+}
+
+test "a street that's well arranged comes to have no snags, and then peace" {
+  var player = Player.planning(skips: 0)
+  for cat in [Cat.clem, Cat.duchess] { _ = player.press_at(cat, 22, ("f" + right).repeat(8)) }
+  for cat in [Cat.duchess, Cat.eric] { _ = player.press_at(cat, 0, "w") }
+  for at, (breakfast, supper) in [(9, 18), (9, 15), (7, 19), (5, 18), (9, 15), (7, 16)] {
+    for hour in [breakfast, supper] { _ = player.press_at(Cat.all[at], hour, "m") }
+  }
+
+  expect snags_on(player.press("nnnn")) == ["02:00 Biscuit and Clem both need the bird table."]
+  screen = player.press("n")
+  expect screen.contains("No snags.") and not screen.contains("Clashes") and snags_on(screen) == []
+  expect player.press("nn").contains("No snags.")
+  peace = player.press("n")
+  expect peace.contains("Peace has settled on the street, after 8 days.")
+    and peace.contains("(you)")
+  expect player.app.tallies[5..].map(day => day.troubles()) == [0, 0, 0]
+}
+
+test "every snag can be read when every flap is locked" {
+  var player = Player.planning(skips: 1)
+  for cat in Cat.all {
+    for hour in 0..24 {
+      if not player.app.street.is_locked(cat, hour) { _ = player.press_at(cat, hour, "f") }
+    }
+  }
+
+  expect player.screen().contains("Clashes 9, locked flaps 18, meals to learn 0.")
+  lines = player.read_snags()
+  expect lines.size == 27 and lines == snag.all(player.app.street).map(it => it.words())
+  expect lines.last() == "21:00 Clem's flap is locked during the evening stroll."
+}
+
+test "the page says how to reach the other snags just when some don't fit" {
+  var player = Player.planning(skips: 3)
+  (rows, has_hint) = each((29, true), (30, false))
+  player.session.resize((80, rows))
+  expect player.screen().contains("PgUp and PgDn") == has_hint
+  expect player.read_snags() == snags_on_day_4
+}
+
+test "the list is full and can all be read, wherever it was scrolled to when it changed" (
+  seed: u64,
+) {
+  var rng = random.new(seed), player = Player.planning(skips: 1)
+  for _ in 0..6 {
+    _ = player.press(page_down.repeat(rng.below(6)))
+    for _ in 0..6 {
+      _ = player.press_at(
+        Cat.all[rng.below(6)],
+        rng.below(24),
+        ["f", "m", "m", "w", "n"][rng.below(5)],
+      )
+    }
+
+    lines = snag.all(player.app.street).map(it => it.words())
+    expect snags_on(player.screen()).size == min(lines.size, 5) and player.read_snags() == lines
   }
 }
