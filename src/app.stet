@@ -56,6 +56,8 @@ pub fn App.beat(edit self) {
 
 // Asking for the page that's already showing goes back to the street.
 pub fn App.turn_to(edit self, page: Page) {
+  claim identical(self, App { ..old self, page: @page })
+
   @page = if page == @page { :street } else { page }
 }
 

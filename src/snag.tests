@@ -1,4 +1,5 @@
 import random
+import ./peace
 
 // The hour at which an outing is shown to begin.
 fn model_start(street: Street, cat: Cat, outing: Outing) -> Int {
@@ -107,3 +108,45 @@ test "within an hour, clashes come first, then flaps and then meals" {
 }
 
 expect summary([]) == "No snags."
+
+fn clash_count(street: Street) -> Size { all(street).count(snag => snag.cause is :clash(_, _)) }
+
+// Does what the list suggests: opens the flaps that it names, and tries moving meals.
+fn mend(edit street: Street, edit rng: random.Rng) {
+  for _ in 0..30 {
+    (cat, meal) = (Cat.all[rng.below(6)], Meal.all[rng.below(2)])
+    (was_at, before) = (street.mealtime(cat, meal), clash_count(street))
+    _ = street.move_meal(cat, meal, meal.earliest + rng.below(6))
+    if clash_count(street) >= before { _ = street.move_meal(cat, meal, was_at) }
+  }
+
+  while all(street).first_where(snag => snag.cause is :locked_flap(_)) is some(snag) {
+    street.toggle_flap(snag.cat, snag.hour)
+  }
+}
+
+// Plays by the list for two weeks, and returns how many days began with no snags.
+fn check_promise(seed: u64) -> Size {
+  var rng = random.new(seed), street = Street.new(), clear_days = 0
+  for _ in 0..6 {
+    street.toggle_walkway(Garden.all[rng.below(6)]) catch _ {}
+  }
+
+  for day in 1..=14 {
+    mend(edit street, edit rng)
+    is_clear = all(street).is_empty() and street.places.all(place => place is :indoors)
+    for _ in 0..1440 { street.tick() }
+    if is_clear {
+      expect peace.tally(street.diary, day).troubles() == 0
+      clear_days += 1
+    }
+  }
+
+  clear_days
+}
+
+test "a player who clears the list has a day with no trouble" (seed: u64) {
+  _ = check_promise(seed)
+}
+
+test "some of those games have days with no snags" { expect check_promise(each(0, 11, 25)) > 0 }

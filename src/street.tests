@@ -1,4 +1,7 @@
+import random
 import ./peace
+import ./plan { Trip }
+import ./snag
 
 // Lets time pass until it's this time on this day.
 fn Street.run_until(edit self, day: Size, hour: Hour, minute: Size = 0) {
@@ -251,22 +254,26 @@ test "an outing needs 15 minutes, and they don't carry over to the next one" {
   expect street.news_of(:admiral) == if is_missed { [night, morning] } else { [morning] }
 }
 
+// A standoff that the cat lost in its own garden.
+fn defeat(cat: Cat, hour: Int) -> Encounter {
+  at = hour * 60
+  Encounter {
+    contact: :meeting,
+    at,
+    garden: cat.home,
+    rival: :admiral,
+    rival_at: at,
+    backed_off: true,
+  }
+}
+
 // Gives a cat a new suppertime, and then memories that put its stroll off by `delay` hours.
 fn Street.set_evening(edit self, cat: Cat, supper: Hour, delay: Size) {
   expect @move_meal(cat, :supper, supper)
   edit mind = @minds[Int(cat)]
   mind.notice(:meal(Serving { meal: :supper, hour: supper }))
   _ = mind.sleep_on_it()
-  for hour in supper + 1..supper + 1 + delay {
-    mind.notice(:encounter(Encounter {
-      contact: :meeting,
-      at: hour * 60,
-      garden: cat.home,
-      rival: :admiral,
-      rival_at: hour * 60,
-      backed_off: true,
-    }))
-  }
+  for hour in supper + 1..supper + 1 + delay { mind.notice(:encounter(defeat(cat, hour))) }
 
   _ = mind.sleep_on_it()
   expect mind.round.start(:evening) == supper + 1 + delay
@@ -349,4 +356,71 @@ test "open flaps, staggered meals and two walkways bring a peace that lasts" {
 test "shutting every cat in isn't peace" {
   var street = street_of([])
   expect street.troubles(5) == [18; 5]
+}
+
+// Draws an hour for each cat's outing, until no two need one garden at once.
+fn Street.draw_starts(self, outing: Outing, edit rng: random.Rng) -> List<Int> {
+  (first, last) = if outing.follows is some(meal) {
+    (meal.earliest + 1, meal.latest + 3)
+  } else {
+    (0, 2)
+  }
+
+  loop {
+    starts = List.filled_by(6, _ => first + rng.below(last - first + 1))
+    trips = Cat.all.map(cat => Trip { cat, outing, start: starts[Int(cat)], is_to_learn: false })
+    is_clear = Garden.all.all(garden => {
+      hours = trips.filter(trip => trip.needs(garden, self)).map(trip => trip.start).sorted()
+      hours.all(hour => hours.count(other => (other - hour).abs() < 2) == 1)
+    })
+
+    if is_clear { return starts }
+  }
+}
+
+// Gives a cat the mealtimes and the memories that lead to outings at these hours.
+fn Street.set_round(edit self, cat: Cat, starts: [Int]) {
+  edit mind = @minds[Int(cat)]
+  for meal in Meal.all {
+    hour = min(starts[Int(meal) + 1] - 1, meal.latest)
+    expect @houses[Int(cat)].move_meal(meal, hour)
+    mind.notice(:meal(Serving { meal, hour }))
+  }
+
+  _ = mind.sleep_on_it()
+  for outing in Outing.all {
+    for hour in mind.round.start(outing)..starts[Int(outing)] {
+      mind.notice(:encounter(defeat(cat, hour)))
+    }
+  }
+
+  _ = mind.sleep_on_it()
+  expect Outing.all.map(outing => mind.round.start(outing)) == starts
+}
+
+// Outings here often follow straight on from each other, so cats do turn back from fresh marks.
+test "a day that begins with no snags has no trouble, whatever the rounds are" (seed: u64) {
+  var rng = random.new(seed), street = street_of([])
+  for _ in 0..4 {
+    street.toggle_walkway(Garden.all[rng.below(6)]) catch _ {}
+  }
+
+  starts = Outing.all.map(outing => street.draw_starts(outing, edit rng))
+  for cat in Cat.all {
+    street.set_round(cat, starts.map(hours => hours[Int(cat)]))
+
+    // A flap is open for the outings and no longer, so a cat that came home late would be shut out.
+    for hour in 0..24 {
+      if street.round(cat).outing_at(hour) is not none { street.toggle_flap(cat, hour) }
+    }
+  }
+
+  // The later days begin with the last evening's marks, and any changes that frights have led to.
+  expect snag.all(street).is_empty()
+  for day in 1..=3 {
+    if not snag.all(street).is_empty() { break }
+    expect street.places.all(place => place is :indoors)
+    street.run_until(day + 1, 0)
+    expect peace.tally(street.diary, day).troubles() == 0
+  }
 }
