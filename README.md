@@ -16,6 +16,21 @@ The timetable has a row for each garden and a column for each hour. A capital is
     3 21:14 Clem wants in. She smelled Admiral, who uses the sunny shed at 20:00.
     3 21:39 Clem wants out. She hopes that Admiral has left the sunny shed.
 
+From day 2, `r` opens the page to plan on. Each cat has two rows, in the timetable's hours. The first has its meals, `><>`, and each outing's two hours with its garden, as in `shed==`. The second has `[x]` at each hour when its flap is locked. The walkways are named below.
+
+    Clem    birds=               ><>      pond==                  ><>      mint==
+    3 shed  [x][x][x][x][x][x]·  ·  ·  ·  ·  ·  ·  ·  ·  ·  ·  ·  ·  ·  ·  ·  [x][x]
+
+The cursor and the keys are the street's, and the page follows each change at once. Move a meal, and the outing after it is shown where it will be once the cat has learned that, as `shed??`. Until then the cat keeps its old round.
+
+Under the rounds are their snags, with those of the cursor's cat in bold. There are three kinds:
+
+    05:00 Eric has yet to learn this hour for breakfast.
+    20:00 Admiral and Biscuit both need the bird table and the sunny shed.
+    22:00 Clem's flap is locked during the evening stroll.
+
+An outing needs the cat's own garden, the one that it's going to, and each one between them that has no walkway. A snag is a warning, and needn't end in trouble. But if a day begins with every cat indoors and "No snags.", and you change nothing, that day has no trouble.
+
 | Key | What it does |
 |-|-|
 | arrows | Choose a house and an hour |
@@ -24,7 +39,8 @@ The timetable has a row for each garden and a column for each hour. A capital is
 | `w` | Put up or take down a walkway, by which cats pass that garden without entering it. There's timber for two, and they can go only where a cat crosses: the bird table, the pond or the catmint |
 | `o` | Open Clem's flap for the hour that it is now |
 | space, `+`, `-`, `n` | Pause, speed up, slow down, skip to the next day |
-| `c`, `d`, `?`, Esc | Clem's demands, the diary, help, back to the street |
+| `r`, `c`, `d`, `?`, Esc | The rounds, Clem's demands, the diary, help, back to the street |
+| PgUp, PgDn | Scroll the snags |
 | `q` | Quit. The game isn't saved |
 
 ## What's proved
@@ -40,6 +56,9 @@ These hold for every minute that passes, and for every change that the player ma
 - **An outing with under 15 minutes at its garden is reported as missed,** so shutting a cat in can't hide it. The outlook is peace exactly when the last three days' tallies have no troubles.
 - **The timetable records each minute once, as it was.** It counts exactly the cats that were in each garden, marks a standoff or a missed outing only where and when the diary has one, and keeps the last seven finished days unchanged.
 - **A walkway stands only between some cat's home and one of its haunts.** It can always be put up there while there's timber. There are at most two, and a cat is never on one that isn't there.
+- **An outing that isn't marked as still to be learned has the hours of its cat's round.** It's marked exactly when the meal before it is set for another hour than the cat expects, and then begins an hour after that meal. That the cat is really out in those hours is only tested.
+- **The list of snags is empty exactly when** no two cats' outings share an hour and need a garden in common, no flap is locked during its cat's outing, and every meal is set for the hour that its cat expects. What a list that isn't empty says, and its order, are only tested.
+- **Turning to a page changes nothing but the page.** The code that works out and draws the rounds can only read the street.
 
 ### Where the proofs stop
 - They're about the street's and the timetable's records, and not the words or the screens that are made from them. So the timetable's lookups and each day's tally are only tested.
@@ -61,6 +80,9 @@ Other tests cover:
 - That some cat does use each walkway that can be put up.
 - That each day's tally has all of its troubles.
 - That peace can be won from the keyboard, and doesn't come from doing nothing or from shutting the cats in.
+- That a day has no trouble if it begins with every cat indoors and no snags, and nothing is changed. That's tried on random rounds, and in games that are played by the list.
+- That the snags' lines, order and count match a plain hour-by-hour model, that every line can be read at 80 by 24, and that the rounds are drawn as they're worked out.
+- That the same keys give the same street and the same answers on the rounds page as on the street page.
 - The explanations of Clem's demands, even after midnight, and their loss after a week.
 - That every entry can be read whole, on all three pages that show them.
 - The diary's wording, the keys and the screens, and that the answer to a key is true for as long as it's shown. The timetable and the picture are read back and compared with the records, and each missed outing of the last 24 hours has to have a `!` in its slot, and its cat's name on the line below.
@@ -75,5 +97,6 @@ To search longer games, run `stet test src/audit.tests --for 5m`. Indexes and ar
 | street, house, scent, diary | The simulation, a minute at a time |
 | rules | What the claims on the street mean |
 | timetable, demand, peace | What an onlooker makes of it |
+| plan, snag | The outings as the rounds page shows them, and what may go wrong with them |
 | app, view, main | The interface's state, its pages and keys, and the terminal |
-| picture, chart, journal, title_bar, help, palette | The parts of the screen |
+| picture, chart, planner, journal, title_bar, help, palette | The parts of the screen |

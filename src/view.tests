@@ -302,6 +302,19 @@ test "the help fits on the screen, and time waits for it" {
   expect screen.contains("timber for two.")
 }
 
+test "the help explains the rounds page, and the street's signs" {
+  var player = Player.new()
+  words = player.press("?").words().list().join(" ")
+  for phrase in [
+    "r shows all six rounds",
+    "the snags",
+    "↕4 is four in one hour",
+    "><> is a mealtime",
+  ] {
+    expect words.contains(phrase)
+  }
+}
+
 test "a terminal that's too small says so, and time waits for a larger one" {
   var player = Player.new()
   player.session.resize(each((79, 24), (80, 23)))

@@ -35,6 +35,10 @@ fn main() {
   // The diary is never trimmed, so see that a very long game still runs and can be read.
   terminal.add("n".repeat(1000).bytes)
   wait_for(terminal, edit screen, "Day 1002")
+  terminal.add("r".bytes)
+  wait_for(terminal, edit screen, "PgUp and PgDn")
+  terminal.add("\x1b[6~\x1b[6~".bytes)
+  wait_for(terminal, edit screen, "22:00 Clem's flap is locked during the evening stroll.")
   terminal.add("d".bytes)
   wait_for(terminal, edit screen, "back to the street")
   terminal.add("q".bytes)
