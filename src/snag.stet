@@ -2,7 +2,7 @@
 // knows nothing of them.
 import ./cast { Cat, Garden, Meal, Outing }
 import ./clock { Hour, hour_text, hours_per_day }
-import ./plan { Trip }
+import ./plan
 import ./street { Street }
 
 pub type Cause = clash(other: Cat, List<Garden>) | locked_flap(Outing) | meal_to_learn(Meal)
