@@ -1,7 +1,8 @@
 # Notes
 
 ## Open questions about the spec
-None.
+- **Should `u` make a cat forget a mealtime that it has learned?** The ticket says that undoing a meal's move puts the outing after it back at the hours that it had then. That happens so long as the cat's round hasn't changed since. If it has, putting it back would break rule 1 (which is in SPEC.md), and only showing it there would break rule 12. So then `u` puts back just the mealtime, as `m` would, and the cat has to learn it again. For example, move Eric's breakfast from 07:00 to 05:00 on day 4, and undo that on day 5. His patrol was at 10:00, and is now shown at 08:00, still to be learned.
+- **What should `u` do when a cat is on the walkway that it would take down?** The ticket doesn't say, and `w` refuses. So `u` is refused too, in `w`'s words and with the cursor on that house. The change stays the next to be undone, so older ones wait until the cat has gone by.
 
 ## Rules that must always hold
 1. A cat changes its round only because of scents, meals and meetings that it has experienced.
@@ -17,6 +18,8 @@ None.
 11. If a day begins with every cat indoors and the rounds page says "No snags.", and the player then changes nothing, that day has no trouble.
 12. An outing that isn't shown as still to be learned is at the hours that the cat really keeps.
 13. Looking at the rounds page changes nothing on the street, and teaches no cat anything.
+14. One `u` takes back one change, and alters no other flap, mealtime or walkway.
+15. Once every change is undone, all flaps, mealtimes and walkways are as the game began.
 
 ## Other rules that a player would notice
 - The street is the same in every game, and nothing in it is random. Clem's and Duchess's flaps start locked from 22:00 to 06:00.
@@ -38,7 +41,7 @@ None.
 - A day bears out Clem's turn at a garden if, in that outing's two hours, the timetable has her or her own `!` there. It bears out a scare if it has the other cat in that garden at that hour. A day counts once.
 - A slot with more than three signs shows its first two cats and `+`. If any sign is a `!`, it shows the first cat, `+`, and one `!` in the colour of the first cat that missed.
 - With the cursor on a slot that has a `!`, the line under the timetable names every cat that missed a turn there.
-- Cats on a walkway don't meet, mark or sniff. One can't be taken down under a cat.
+- Cats on a walkway don't meet, mark or sniff. One can't be taken down under a cat, by `w` or by `u`.
 - A walkway is refused at a garden that no cat crosses between its home and one of its outings' gardens. That's the sunny shed, and the ends of the row, which have a refusal of their own. Both are given even when there's no timber left.
 - Every diary entry can be read whole at 80 columns, on any day. One that's too long for a row goes on under its own words, and the street page leaves out an older entry rather than show a part of it.
 - The rounds page shows no rounds or snags until day 1 is over. Its keys work all the same, and are answered.
@@ -47,5 +50,8 @@ None.
 - An outing needs the cat's own garden, the one that it's going to, and each one between them that has no walkway. A clash is listed at the first hour that two outings share, a locked flap once for an outing at its first locked hour, and a meal to learn at the hour that's set.
 - Snags are listed by hour. Within an hour, clashes come first, then flaps, then meals, each in the house order of the first cat named and then of the second. Every one can be read whole at 80 by 24.
 - A snag is only a warning. It isn't in the diary, and doesn't count towards troubles or peace.
+- A change is a press of `f`, `m`, `w` or `o` that altered a flap, a mealtime or a walkway. One that was refused, or left things as they were, isn't a change, and neither is an undo.
+- `u` moves the cursor to the change's house, and to the flap's hour or the hour that the meal returns to. For a walkway it keeps its hour. The answer is "Undone." and then what `f`, `m` or `w` says of that setting. With no change left it's "Nothing to undo.", and the cursor stays.
+- A meal that `u` moves is served and learned like one that `m` moves.
 - The answer to a key stays under the timetable, or under the rounds, until the cursor moves, another answer replaces it, or the player presses space or `n`.
 - Time stops for the help, for a terminal that's too small, and when peace is announced.
