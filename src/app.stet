@@ -1,8 +1,8 @@
 // The state of the interface, and what the player can do to it.
-import ./cast { Cat, Meal, your_cat }
+import ./cast { Cat, Garden, Meal, your_cat }
 import ./clock { Hour, hour_text }
 import ./peace { Tally }
-import ./street { Street }
+import ./street { Street, WalkwayProblem }
 import ./timetable { Timetable }
 
 // `minutes` is how many pass on each beat of the screen's timer.
@@ -81,16 +81,19 @@ pub fn App.move_cursor(edit self, houses: Int, hours: Int) {
 
 pub fn App.toggle_flap(edit self) {
   @street.toggle_flap(@cat, @hour)
-  state = if @street.is_locked(@cat, @hour) { "locked" } else { "open" }
-  @notice =
-    "{@cat.title}'s flap is {state} from {hour_text(@hour)} to {hour_text(@hour + 1)} every day."
+  @notice = flap_words(@street, @cat, @hour)
+}
+
+fn flap_words(street: Street, cat: Cat, hour: Hour) -> Text {
+  state = if street.is_locked(cat, hour) { "locked" } else { "open" }
+  "{cat.title}'s flap is {state} from {hour_text(hour)} to {hour_text(hour + 1)} every day."
 }
 
 // Breakfast and supper have no hour in common, so the cursor's hour says which is meant.
 pub fn App.move_meal(edit self) {
   for meal in Meal.all {
     if @street.move_meal(@cat, meal, @hour) {
-      @notice = "{@cat.title}'s {meal.name} is now at {hour_text(@hour)}."
+      @notice = meal_words(@street, @cat, meal)
       return
     }
   }
@@ -100,22 +103,32 @@ pub fn App.move_meal(edit self) {
   @notice = "They'll serve {hours.join(", and ")}."
 }
 
+fn meal_words(street: Street, cat: Cat, meal: Meal) -> Text {
+  "{cat.title}'s {meal.name} is now at {hour_text(street.mealtime(cat, meal))}."
+}
+
 pub fn App.toggle_walkway(edit self) {
   garden = @cat.home
   @street.toggle_walkway(garden) catch problem {
-    @notice = match problem {
-      :leads_nowhere => "No cat needs to get past a garden at the end of the row."
-      :never_crossed => "No cat needs to get past the {garden.title}."
-      :no_timber => "There's no timber left. Take another walkway down first."
-      :cat_on_it => "There was a cat on that walkway. Try again once it has gone by."
-    }
-
+    @notice = refusal_words(problem, garden)
     return
   }
 
-  state = if @street.has_walkway(garden) { "is up" } else { "is down" }
-  spare = @street.spare_walkways()
-  @notice = "The walkway past the {garden.title} {state}. There's timber for {spare} more."
+  @notice = walkway_words(@street, garden)
+}
+
+fn walkway_words(street: Street, garden: Garden) -> Text {
+  state = if street.has_walkway(garden) { "is up" } else { "is down" }
+  "The walkway past the {garden.title} {state}. There's timber for {street.spare_walkways()} more."
+}
+
+fn refusal_words(problem: WalkwayProblem, garden: Garden) -> Text {
+  match problem {
+    :leads_nowhere => "No cat needs to get past a garden at the end of the row."
+    :never_crossed => "No cat needs to get past the {garden.title}."
+    :no_timber => "There's no timber left. Take another walkway down first."
+    :cat_on_it => "There was a cat on that walkway. Try again once it has gone by."
+  }
 }
 
 // Unlocks your own flap for this hour, wherever the cursor is.
