@@ -1,5 +1,6 @@
 // The state of the interface, and what the player can do to it.
 import ./cast { Cat, Garden, Meal, your_cat }
+import ./change { Change }
 import ./clock { Hour, hour_text }
 import ./peace { Tally }
 import ./street { Street, WalkwayProblem }
@@ -26,6 +27,7 @@ pub type App {
   pub readonly hour: Hour = 0,
   // It's shown in place of what the cursor is on. Time may pass, so its words have to stay true.
   pub readonly notice: Text? = none,
+  changes: List<Change> = [],  // Those that haven't been undone, oldest first.
 }
   claim @timetable.now == @street.now
 
@@ -81,6 +83,7 @@ pub fn App.move_cursor(edit self, houses: Int, hours: Int) {
 
 pub fn App.toggle_flap(edit self) {
   @street.toggle_flap(@cat, @hour)
+  @changes.push(:flap(@cat, @hour))
   @notice = flap_words(@street, @cat, @hour)
 }
 
@@ -92,7 +95,9 @@ fn flap_words(street: Street, cat: Cat, hour: Hour) -> Text {
 // Breakfast and supper have no hour in common, so the cursor's hour says which is meant.
 pub fn App.move_meal(edit self) {
   for meal in Meal.all {
+    from = @street.mealtime(@cat, meal)
     if @street.move_meal(@cat, meal, @hour) {
+      if from != @hour { @changes.push(:meal(@cat, meal, from)) }
       @notice = meal_words(@street, @cat, meal)
       return
     }
@@ -114,6 +119,7 @@ pub fn App.toggle_walkway(edit self) {
     return
   }
 
+  @changes.push(:walkway(@cat))
   @notice = walkway_words(@street, garden)
 }
 
@@ -140,4 +146,40 @@ pub fn App.answer_cat(edit self) {
     hours = "from {hour_text(@hour)} to {hour_text(@hour + 1)}"
     @notice = "The flap is already open {hours}. {your_cat.title} just likes you to know."
   }
+}
+
+// Takes back the latest change, and puts the cursor on it. Only the setting goes back: a cat keeps
+// whatever it has learned since.
+pub fn App.undo(edit self) {
+  latest = @changes.last() else {
+    @notice = "Nothing to undo."
+    return
+  }
+
+  words = match latest {
+    :flap(cat, hour) => {
+      (@cat, @hour) = (cat, hour)
+      @street.toggle_flap(cat, hour)
+      flap_words(@street, cat, hour)
+    }
+    :meal(cat, meal, from) => {
+      (@cat, @hour) = (cat, from)
+      if not @street.move_meal(cat, meal, from) { panic("the meal was at that hour before") }
+      meal_words(@street, cat, meal)
+    }
+    :walkway(cat) => {
+      @cat = cat
+
+      // If a cat is on it, the change is kept for the next try.
+      @street.toggle_walkway(cat.home) catch problem {
+        @notice = refusal_words(problem, cat.home)
+        return
+      }
+
+      walkway_words(@street, cat.home)
+    }
+  }
+
+  _ = @changes.pop()
+  @notice = "Undone. {words}"
 }

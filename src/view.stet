@@ -105,6 +105,7 @@ fn house_keys(edit app: App) {
     ("m", "meal"),
     ("w", "walkway"),
     ("o", "open up for Clem"),
+    ("u", "undo"),
   ])
   cursor_keys(edit app)
   arranging_keys(edit app)
@@ -144,6 +145,7 @@ fn arranging_keys(edit app: App) {
   if ui.is_pressed(:char('m')) { app.move_meal() }
   if ui.is_pressed(:char('w')) { app.toggle_walkway() }
   if ui.is_pressed(:char('o')) { app.answer_cat() }
+  if ui.is_pressed(:char('u')) { app.undo() }
 }
 
 fn page_keys(edit app: App) {
