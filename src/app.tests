@@ -1,4 +1,6 @@
 import random
+import ./cast { Outing }
+import ./plan
 
 // Counts a day's troubles by reading the whole diary, as a player would.
 fn troubles_on(app: App, day: Int) -> Int {
@@ -88,14 +90,16 @@ fn true_notices(app: App) -> List<Text> {
   var notices: List<Text> = [
     "{cat.title}'s flap is {flap} from {from} to {to} every day.",
     "The walkway past the {garden.title} is {walkway}. There's timber for {spare} more.",
-    "They'll serve breakfast from 05:00 to 10:00, and supper from 15:00 to 19:00.",
-    "No cat needs to get past a garden at the end of the row.",
   ]
   for meal in Meal.all {
     hour = street.houses[Int(cat)].mealtime(meal)
     notices.push("{cat.title}'s {meal.name} is now at {hour_text(hour)}.")
   }
 
+  notices += notices.map(setting => "Undone. {setting}")
+  notices.push("They'll serve breakfast from 05:00 to 10:00, and supper from 15:00 to 19:00.")
+  notices.push("No cat needs to get past a garden at the end of the row.")
+  if app.changes.is_empty() { notices.push("Nothing to undo.") }
   if garden == :shed { notices.push("No cat needs to get past the sunny shed.") }
   if spare == 0 {
     notices.push("There's no timber left. Take another walkway down first.")
@@ -122,7 +126,7 @@ test "a notice is true for as long as it's shown" (is_calm: Bool, seed: u64) {
   app.turn_to(:street)
   app.change_speed(1)
   for _ in 0..60 {
-    match rng.below(10) {
+    match rng.below(11) {
       0 | 1 => app.move_cursor(houses: rng.below(6), hours: rng.below(24))
       2 => app.toggle_flap()
       3 => app.move_meal()
@@ -130,11 +134,88 @@ test "a notice is true for as long as it's shown" (is_calm: Bool, seed: u64) {
       5 => app.answer_cat()
       6 => app.toggle_pause()
       7 => app.skip_to_tomorrow()
+      8 => app.undo()
       else => for _ in 0..rng.below(100) {
         if app.is_running() { app.beat() }
       }
     }
 
     if app.notice is some(notice) { expect true_notices(app).has(notice) }
+  }
+}
+
+// Every house's flap hours and mealtimes, and the walkways.
+data Snapshot { houses: List<([Bool; 24], [Hour; 2])>, walkways: [Bool; 6] }
+
+fn snapshot(street: Street) -> Snapshot {
+  houses = street.houses.map(house => (house.locked_hours, house.mealtimes))
+  Snapshot { houses, walkways: street.walkways }
+}
+
+// Undoes a change, and checks that against `earlier`, which has a snapshot from before each one.
+fn App.check_undo(edit self, edit earlier: List<Snapshot>) {
+  before = copy self
+  @undo()
+  expect (@street.now, @street.places) == (before.street.now, before.street.places)
+  expect @street.diary == before.street.diary and @timetable == before.timetable
+  expect Cat.all.all(cat => @street.round(cat) == before.street.round(cat))
+  wanted = earlier.last() else {
+    expect self == App { ..before, notice: "Nothing to undo." }
+    return
+  }
+
+  if @street.places.any(place => place is :walkway(garden) and not wanted.walkways[Int(garden)]) {
+    expect @street == before.street and @says("There was a cat on that walkway.")
+  } else {
+    expect snapshot(@street) == wanted and @says("Undone. ")
+    _ = earlier.pop()
+  }
+}
+
+test "each undo puts the street as it was before a change, back to the start" (seed: u64) {
+  var rng = random.new(seed), app = App.new(), earlier = List<Snapshot>()
+  for _ in 0..120 {
+    app.move_cursor(houses: rng.below(6), hours: rng.below(24))
+    before = snapshot(app.street)
+    match rng.below(10) {
+      0 => app.toggle_flap()
+      1 | 2 => app.move_meal()
+      3 | 4 => app.toggle_walkway()
+      5 => app.answer_cat()
+      6 | 7 => for _ in 0..rng.below(300) { app.beat() }
+      else => {
+        app.check_undo(edit earlier)
+        continue
+      }
+    }
+
+    if snapshot(app.street) != before { earlier.push(before) }
+  }
+
+  while not earlier.is_empty() {
+    app.check_undo(edit earlier)
+    app.beat()
+  }
+
+  app.check_undo(edit earlier)
+  expect snapshot(app.street) == snapshot(Street.new())
+}
+
+fn trips(street: Street, cat: Cat) -> List<plan.Trip> {
+  Outing.all.map(outing => plan.trip(street, cat, outing))
+}
+
+test "undoing a meal's move puts its outing back, unless the round has changed since" (seed: u64) {
+  var rng = random.new(seed), app = App.new()
+  for _ in 0..12 {
+    (cat, meal) = (Cat.all[rng.below(6)], Meal.all[rng.below(2)])
+    app.go_to(cat, meal.earliest + rng.below(5))
+    if app.hour == app.street.mealtime(cat, meal) { continue }
+    (round, shown) = (app.street.round(cat), trips(app.street, cat))
+    app.move_meal()
+    for _ in 0..rng.below(1440) { app.beat() }
+    if rng.below(3) == 0 { continue }
+    app.undo()
+    if app.street.round(cat) == round { expect trips(app.street, cat) == shown }
   }
 }

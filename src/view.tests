@@ -410,7 +410,7 @@ test "the rounds page shows when each cat's outings begin" {
 test "looking at the rounds changes nothing, and their keys are the street's" (seed: u64) {
   var rng = random.new(seed), watcher = Player.new(), planner = Player.new()
   _ = planner.press("r")
-  keys = [up, down, left, right, right.repeat(5), "f", "m", "m", "w", "o", " ", "+", "-", "n"]
+  keys = [up, down, left, right, right.repeat(5), "f", "m", "m", "w", "o", "u", " ", "+", "-", "n"]
   for _ in 0..60 {
     (key, beats) = (keys[rng.below(keys.size)], rng.below(3))
     _ = (watcher.press(key), planner.press(key))
@@ -687,4 +687,44 @@ test "u is in the line of keys that has f, m and w" {
   var player = Player.new()
   expect player.press(each("", "r", "nr"))
     .contains("f flap  m meal  w walkway  o open up for Clem  u undo")
+}
+
+test "u waits for a cat to get off the walkway, and works while time runs" {
+  var player = Player.new()
+  _ = player.press("f")
+  _ = player.press_at(:biscuit, 0, "w")
+  while player.app.street.place(:admiral) != :walkway(:birds) { player.app.beat() }
+  _ = player.press_at(:fig, 5, "")
+  street = copy player.app.street
+  for _ in 0..2 {
+    expect player.undo() == "There was a cat on that walkway. Try again once it has gone by."
+    expect player.app.street == street and player.cursor() == (:biscuit, 5)
+  }
+
+  while player.app.street.places.has(:walkway(:birds)) { _ = player.wait(1) }
+  expect player.undo()
+    == "Undone. The walkway past the bird table is down. There's timber for 2 more."
+  expect player.undo() == "Undone. Clem's flap is locked from 00:00 to 01:00 every day."
+  expect player.app.is_running()
+}
+
+test "a cat that has learned a meal's move has to learn that it was undone" {
+  var player = Player.planning(skips: 3)
+  expect starts(player.press_at(:eric, 5, "mn"), :eric) == [0, 6, 18]
+  round = player.app.street.round(:eric)
+  expect player.undo() == "Undone. Eric's breakfast is now at 07:00."
+  expect player.app.street.round(:eric) == round
+  screen = player.screen()
+  expect starts(screen, :eric) == [0, 8, 18] and row(screen, "Eric").contains("><>shed??")
+  expect row(player.press("n"), "Eric").contains("><>shed==")
+  expect player.read_diary().has("6 00:00 Eric now expects breakfast at 07:00.")
+}
+
+test "a meal that's undone to an hour already past is served at once" {
+  var player = Player.planning(skips: 3)
+  _ = player.press_at(:eric, 10, "m")
+  for _ in 0..8 * 60 { player.app.beat() }
+  expect player.undo() == "Undone. Eric's breakfast is now at 07:00."
+  _ = player.press("n")
+  expect player.read_diary().has("5 00:00 Eric now expects breakfast at 08:00.")
 }
