@@ -1,6 +1,6 @@
 // The state of the interface, and what the player can do to it.
 import ./cast { Cat, Garden, Meal, your_cat }
-import ./change { Change }
+import ./change { Change, is_under_a_cat, settings, undone }
 import ./clock { Hour, hour_text }
 import ./peace { Tally }
 import ./street { Street, WalkwayProblem }
@@ -30,6 +30,18 @@ pub type App {
   changes: List<Change> = [],  // Those that haven't been undone, oldest first.
 }
   claim @timetable.now == @street.now
+  claim change.lead_back_to_start(settings(@street), @changes)
+  claim every method except [undo] { keeps_any_change(old self, self) }
+
+// Either the settings and the list of changes are as they were, or the list has one more change,
+// and undoing that would put every setting back.
+spec fn keeps_any_change(before: App, after: App) -> Bool {
+  (was, now) = (settings(before.street), settings(after.street))
+  if now == was { return after.changes == before.changes }
+  after.changes.last() is some(latest)
+    and after.changes == before.changes + [latest]
+    and undone(now, latest) == was
+}
 
 pub fn App.new() -> App { App { street: Street.new() } }
 
@@ -95,6 +107,8 @@ fn flap_words(street: Street, cat: Cat, hour: Hour) -> Text {
 // Breakfast and supper have no hour in common, so the cursor's hour says which is meant.
 pub fn App.move_meal(edit self) {
   for meal in Meal.all {
+    invariant identical(self, old self)
+
     from = @street.mealtime(@cat, meal)
     if @street.move_meal(@cat, meal, @hour) {
       if from != @hour { @changes.push(:meal(@cat, meal, from)) }
@@ -151,6 +165,20 @@ pub fn App.answer_cat(edit self) {
 // Takes back the latest change, and puts the cursor on it. Only the setting goes back: a cat keeps
 // whatever it has learned since.
 pub fn App.undo(edit self) {
+  spec was = settings(old @street)
+  claim if (old @changes).last() is some(it) and not is_under_a_cat(old @street, it) {
+    old @changes == @changes + [it] and settings(@street) == undone(was, it)
+  } else {
+    @changes == old @changes and settings(@street) == was
+  }
+
+  claim if @changes.is_empty() { change.are_as_begun(settings(@street)) }
+
+  // Time doesn't go back, and no cat is moved or made to forget.
+  claim @street.now == old @street.now and @street.diary == old @street.diary
+  claim identical(@timetable, old @timetable) and @street.places == old @street.places
+  claim every cat: Cat { @street.round(cat) == (old @street).round(cat) }
+
   latest = @changes.last() else {
     @notice = "Nothing to undo."
     return
