@@ -31,6 +31,12 @@ Under the rounds are their snags, with those of the cursor's cat in bold. There 
 
 An outing needs the cat's own garden, the one that it's going to, and each one between them that has no walkway. A snag is a warning, and needn't end in trouble. But if a day begins with every cat indoors and "No snags.", and you change nothing, that day has no trouble.
 
+To try something and take it back, press `u` on the street or the rounds page. It undoes your latest change to a flap, a mealtime or a walkway, however long ago that was, and puts the cursor there. Each further `u` undoes the one before, back to the start of the game. There's no redo.
+
+    Undone. Eric's breakfast is now at 07:00.
+
+The clock, the diary and the timetable don't go back, and the cats forget nothing. So the outing after a meal goes back to its old hours unless the cat's round has changed since. A cat that has learned the new mealtime has to learn the old one again. If a cat is on a walkway that `u` would take down, nothing is undone, and you can try again once it has gone by.
+
 | Key | What it does |
 |-|-|
 | arrows | Choose a house and an hour |
@@ -38,6 +44,7 @@ An outing needs the cat's own garden, the one that it's going to, and each one b
 | `m` | Move its breakfast (05:00 to 10:00) or supper (15:00 to 19:00) to that hour. Once the cat has eaten at the new hour, its outing follows that from the next day |
 | `w` | Put up or take down a walkway, by which cats pass that garden without entering it. There's timber for two, and they can go only where a cat crosses: the bird table, the pond or the catmint |
 | `o` | Open Clem's flap for the hour that it is now |
+| `u` | Undo the latest change by `f`, `m`, `w` or `o`. A press that was refused or altered nothing doesn't count |
 | space, `+`, `-`, `n` | Pause, speed up, slow down, skip to the next day |
 | `r`, `c`, `d`, `?`, Esc | The rounds, Clem's demands, the diary, help, back to the street |
 | PgUp, PgDn | Scroll the snags |
@@ -58,6 +65,8 @@ These hold for every minute that passes, and for every change that the player ma
 - **A walkway stands only between some cat's home and one of its haunts.** It can always be put up there while there's timber. There are at most two, and a cat is never on one that isn't there.
 - **An outing that isn't marked as still to be learned has the hours of its cat's round.** It's marked exactly when the meal before it is set for another hour than the cat expects, and then begins an hour after that meal. That the cat is really out in those hours is only tested.
 - **The list of snags is empty exactly when** no two cats' outings share an hour and need a garden in common, no flap is locked during its cat's outing, and every meal is set for the hour that its cat expects. What a list that isn't empty says, and its order, are only tested.
+- **One `u` takes back one change, and alters no other flap, mealtime or walkway.** Whatever alters one of those is kept as a change, and nothing else is. `u` puts the latest back as it was, unless there's none or it would take a walkway from under a cat, and then every setting and change stays. It leaves the clock, the diary, the timetable and the cats' places and rounds alone.
+- **Once every change is undone, all flaps, mealtimes and walkways are as the game began.**
 - **Turning to a page changes nothing but the page.** The code that works out and draws the rounds can only read the street.
 
 ### Where the proofs stop
@@ -82,6 +91,7 @@ Other tests cover:
 - That peace can be won from the keyboard, and doesn't come from doing nothing or from shutting the cats in.
 - That a day has no trouble if it begins with every cat indoors and no snags, and nothing is changed. That's tried on random rounds, and in games that are played by the list.
 - That the snags' lines, order and count match a plain hour-by-hour model, that every line can be read at 80 by 24, and that the rounds are drawn as they're worked out.
+- Where `u` puts the cursor and what it answers, that it does nothing on the other pages, and that a meal's outing goes back with it if the cat's round hasn't changed. Random games also compare each undo with a snapshot from before the change.
 - That the same keys give the same street and the same answers on the rounds page as on the street page.
 - The explanations of Clem's demands, even after midnight, and their loss after a week.
 - That every entry can be read whole, on all three pages that show them.
@@ -98,5 +108,6 @@ To search longer games, run `stet test src/audit.tests --for 5m`. Indexes and ar
 | rules | What the claims on the street mean |
 | timetable, demand, peace | What an onlooker makes of it |
 | plan, snag | The outings as the rounds page shows them, and what may go wrong with them |
+| change | A change as it's kept for undoing, and what the claims about undoing mean |
 | app, view, main | The interface's state, its pages and keys, and the terminal |
 | picture, chart, planner, journal, title_bar, help, palette | The parts of the screen |

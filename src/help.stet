@@ -5,15 +5,7 @@ import ./palette
 
 pub fn show() {
   ui.scroll("help", () => ui.column(gap: 1, padding: (1, 0), () => {
-    paragraph(
-      "Six cats share six gardens.",
-      """
-        Yours is Clem, at number 3, and she wants out. Then in. Each cat goes out three times a
-        day: in the small hours, after breakfast and after supper. One that's seen off, or
-        scared by a fresh scent, may try another hour the next day, but the rest is up to you.
-        """,
-    )
-    paragraph("Peace", "is three days running with no standoff, and no outing or meal missed.")
+    ui.column(() => introduction())
     paragraph(
       "The timetable",
       """
@@ -35,6 +27,18 @@ pub fn show() {
   }))
 }
 
+fn introduction() {
+  paragraph(
+    "Six cats share six gardens.",
+    """
+      Yours is Clem, at number 3, and she wants out. Then in. Each cat goes out three times a
+      day: in the small hours, after breakfast and after supper. One that's seen off, or
+      scared by a fresh scent, may try another hour the next day, but the rest is up to you.
+      """,
+  )
+  paragraph("Peace", "is three days running with no standoff, and no outing or meal missed.")
+}
+
 fn house_keys() {
   paragraph("f", "locks or opens the flap of the house at the cursor, for that hour each day.")
   paragraph(
@@ -51,6 +55,7 @@ fn house_keys() {
       it, if any cat needs to. There's timber for two.
       """,
   )
+  paragraph("u", "undoes your latest change, then the one before. It doesn't turn back time.")
 }
 
 fn paragraph(lead: Str, rest: Str) {

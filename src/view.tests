@@ -299,7 +299,10 @@ test "the help fits on the screen, and time waits for it" {
   _ = player.press("?")
   screen = player.wait(10)
   expect screen.contains("00:00 paused") and screen.contains("Six cats")
-  expect screen.contains("timber for two.")
+  expect screen.contains("timber for two.") and not screen.contains("┃")
+  expect screen.contains(
+    "u undoes your latest change, then the one before. It doesn't turn back time."
+  )
 }
 
 test "the help explains the rounds page, and the street's signs" {
