@@ -39,6 +39,12 @@ fn main() {
   wait_for(terminal, edit screen, "PgUp and PgDn")
   terminal.add("\x1b[6~\x1b[6~".bytes)
   wait_for(terminal, edit screen, "22:00 Clem's flap is locked during the evening stroll.")
+
+  // Changes are never trimmed either.
+  terminal.add(("f".repeat(1000) + "u".repeat(1000)).bytes)
+  wait_for(terminal, edit screen, "Undone. Clem's flap")
+  terminal.add("u".bytes)
+  wait_for(terminal, edit screen, "Nothing to undo.")
   terminal.add("d".bytes)
   wait_for(terminal, edit screen, "back to the street")
   terminal.add("q".bytes)
