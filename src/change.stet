@@ -1,6 +1,5 @@
 // The changes that the player makes, as they're kept for undoing, and what undoing them means.
-import arrays
-import ./cast { Cat, Garden, Meal }
+import ./cast { Cat, Meal }
 import ./clock { Hour }
 import ./street { Street }
 
@@ -15,9 +14,17 @@ pub spec data Settings {
 }
 
 pub spec fn settings(street: Street) -> Settings {
+  [a, b, c, d, e, f] = street.houses
   Settings {
-    locked_hours: arrays.map(street.houses, house => house.locked_hours),
-    mealtimes: arrays.map(street.houses, house => house.mealtimes),
+    locked_hours: [
+      a.locked_hours,
+      b.locked_hours,
+      c.locked_hours,
+      d.locked_hours,
+      e.locked_hours,
+      f.locked_hours,
+    ],
+    mealtimes: [a.mealtimes, b.mealtimes, c.mealtimes, d.mealtimes, e.mealtimes, f.mealtimes],
     walkways: street.walkways,
   }
 }
