@@ -65,7 +65,7 @@ These hold for every minute that passes, and for every change that the player ma
 - **A walkway stands only between some cat's home and one of its haunts.** It can always be put up there while there's timber. There are at most two, and a cat is never on one that isn't there.
 - **An outing that isn't marked as still to be learned has the hours of its cat's round.** It's marked exactly when the meal before it is set for another hour than the cat expects, and then begins an hour after that meal. That the cat is really out in those hours is only tested.
 - **The list of snags is empty exactly when** no two cats' outings share an hour and need a garden in common, no flap is locked during its cat's outing, and every meal is set for the hour that its cat expects. What a list that isn't empty says, and its order, are only tested.
-- **One `u` takes back one change, and alters no other flap, mealtime or walkway.** Whatever alters one of those is kept as a change, and nothing else is. `u` puts the latest back as it was, unless there's none or it would take a walkway from under a cat, and then every setting and change stays. It leaves the clock, the diary, the timetable and the cats' places and rounds alone.
+- **One `u` takes back one change, and alters no other flap, mealtime or walkway.** Whatever alters one of those is kept as a change, and nothing else is. `u` always puts the latest back as it was, unless that would take a walkway from under a cat. Then it undoes nothing, and the change is kept. It leaves the clock, the diary, the timetable and the cats' places and rounds alone.
 - **Once every change is undone, all flaps, mealtimes and walkways are as the game began.**
 - **Turning to a page changes nothing but the page.** The code that works out and draws the rounds can only read the street.
 
