@@ -51,29 +51,41 @@ The clock, the diary and the timetable don't go back, and the cats forget nothin
 | `q` | Quit. The game isn't saved |
 
 ## What's proved
-These hold for every minute that passes, and for every change that the player makes.
-- **No cat passes a locked flap,** in or out. A cat goes in and out only by its own garden, and outdoors it steps no further than next door. A flap's hours change only when that hour of that flap is toggled.
-- **Every standoff in the diary names two different cats that were in its garden in its minute,** and the winner is the bolder one there.
-- **A cat changes its round only at midnight, because of what it experienced that day.** A mealtime changes only to the hour at which a meal that it ate was put in its bowl. An outing moves only to the hour after a new mealtime, or because, during that outing, the cat lost a standoff or backed off from a mark that was left in the outing's hours. Winning alone never moves it.
-- **A cat remembers only what happened to it.** That's a meeting only if both cats were in that garden, a scent only if it was in a garden that had that mark, and a meal only if it was indoors with that food in its bowl. The older days by which it picks a new hour hold nothing else.
-- **A mark is left only by a cat that's in that garden,** every cat in a garden leaves one, and it lasts four hours.
+These hold for every minute that passes, and for every change that the player makes. A cat's *round* is the hours at which it expects its meals and goes out.
+
+The cats:
+- **No cat passes a locked flap,** in or out. A cat goes in and out only by its own garden, and outdoors it steps no further than next door.
+- **A cat changes its round only at midnight, because of what happened to it that day.** It learns a mealtime only by eating a meal that was served at that hour. An outing moves only to the hour after a new mealtime, or because the cat lost a standoff on it, or turned back from a scent that was left during it. Winning alone never moves it.
+- **A cat remembers only what happened to it:** meeting a cat in the same garden, smelling a mark in the garden that it's in, or eating indoors from its own bowl.
+- **A cat leaves its mark in every garden that it's in, and nowhere else.** A mark lasts four hours.
 - **No scent scares a cat that's going home,** whether it's time to leave or it's still running from its last scare.
-- **The diary only grows, and its entries are dated when they happen.** A cat that "turns back" was in that garden, with a fresh mark of that bolder cat's. A round that's said to have changed did so, and the cause that's given is one of those meals, standoffs or marks. Clem asks to go out only from indoors, and to come in only from her own garden. A scare that she gives as her reason really happened, and the diary has no other of hers between that minute and the demand.
-- **Each meal is served in the first minute that it's due, and not again that day,** however it's moved. It can be moved to any of its hours and no others, and it stays there until it's moved again. The food stays in the bowl until it's eaten or the diary reports it as missed.
-- **An outing with under 15 minutes at its garden is reported as missed,** so shutting a cat in can't hide it. The outlook is peace exactly when the last three days' tallies have no troubles.
-- **The timetable records each minute once, as it was.** It counts exactly the cats that were in each garden, marks a standoff or a missed outing only where and when the diary has one, and keeps the last seven finished days unchanged.
-- **A walkway stands only between some cat's home and one of its haunts.** It can always be put up there while there's timber. There are at most two, and a cat is never on one that isn't there.
-- **An outing that isn't marked as still to be learned has the hours of its cat's round.** It's marked exactly when the meal before it is set for another hour than the cat expects, and then begins an hour after that meal. That the cat is really out in those hours is only tested.
-- **The list of snags is empty exactly when** no two cats' outings share an hour and need a garden in common, no flap is locked during its cat's outing, and every meal is set for the hour that its cat expects. What a list that isn't empty says, and its order, are only tested.
-- **One `u` takes back one change, and alters no other flap, mealtime or walkway.** Whatever alters one of those is kept as a change, and nothing else is. `u` always puts the latest back as it was, unless that would take a walkway from under a cat. Then it undoes nothing, and the change is kept. It leaves the clock, the diary, the timetable and the cats' places and rounds alone.
+
+The diary and the timetable:
+- **Every standoff in the diary names two different cats that were in that garden in that minute,** and the winner is the bolder one there.
+- **The diary only grows, and its entries are dated when they happen.** A cat that "turns back" was in that garden, where the bolder cat's mark was fresh. A round that's said to have changed did so, and the cause that's given really happened.
+- **Clem asks to go out only from indoors, and to come in only from her own garden.** If she gives a scare as her reason, it was real, and was her latest.
+- **An outing with under 15 minutes at its garden is reported as missed,** so shutting a cat in can't hide it.
+- **There's peace exactly when no troubles were counted on the last three days.** The counting is only tested.
+- **The timetable counts each minute once, with exactly the cats that were in each garden.** It marks a standoff or a missed outing only where and when the diary has one, and keeps the last seven finished days unchanged.
+
+What you set:
+- **Flaps and mealtimes stay as they're set.** Changing one alters no other. A meal can be moved to any of its allowed hours, and to no other.
+- **Each meal is served as soon as it's due, and not again that day,** however it's moved. The food stays in the bowl until it's eaten or the diary reports it as missed.
+- **A walkway stands only at a garden that some cat crosses on an outing.** It can always be put up there while there's timber. There are at most two, and one is never taken from under a cat.
+- **One undo takes back your latest change, and alters no other flap, mealtime or walkway.** No change is left out. It's refused only if it would take a walkway from under a cat, and then the change is kept for the next try.
+- **An undo leaves the clock, the diary, the timetable and the cats' places and rounds alone.** So a cat that has already eaten a moved meal still learns that hour at midnight.
 - **Once every change is undone, all flaps, mealtimes and walkways are as the game began.**
-- **Turning to a page changes nothing but the page.** The code that works out and draws the rounds can only read the street.
+
+The rounds page:
+- **An outing is marked as still to be learned exactly when its meal is set for another hour than the cat expects.** Then it's shown an hour after that meal. Any other has the hours of the cat's round today. That the cat is really out in those hours is only tested.
+- **There are no snags exactly when,** in the outings as shown, no two cats need one garden in the same hour, no flap is locked during its cat's outing, and no meal is still to be learned. What the list says when there are snags is only tested, and so is the promise that a day with none has no trouble.
+- **Turning to this page, or any other, changes nothing on the street.**
 
 ### Where the proofs stop
-- They're about the street's and the timetable's records, and not the words or the screens that are made from them. So the timetable's lookups and each day's tally are only tested.
-- They cover every method of Street, Mind and App, and Timetable's `observe`. Code that replaced one of those values whole would go around the rules that compare one minute with the next.
-- They share a few definitions with the code, which are only tested: which hour it is, when a round's outings begin and end, each cat's home and haunts, which of two cats is bolder, and a timetable's blank sheet.
-- Most say what can't happen. That cats go out, quarrel and learn at all is only tested.
+- They're about what the game does and records, and not its keys, words or screens. So it's only tested that each key does its own job, and just once for each press, and that the screen shows the records truly.
+- Most say what can't happen. That cats go out, quarrel and learn at all is only tested. So is that the diary leaves out no standoff, and reports nothing as missed that wasn't.
+- They take a few definitions from the code, which are only tested: which hour it is, when a round's outings begin and end, where each cat lives and goes, which of two cats is bolder, how fresh a mark must be to scare each, and that a day's timetable starts blank.
+- For programmers: they cover every method of Street, Mind and App, and Timetable's `observe`. New code that replaced one of those values whole would escape the rules that compare one minute with the next.
 
 ## What's only tested
 src/audit.tests plays at random while an onlooker notes where each cat is, and keeps its own account of the flaps, bowls and outings. It checks:
