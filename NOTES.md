@@ -1,8 +1,7 @@
 # Notes
 
 ## Open questions about the spec
-- **Should `u` make a cat forget a mealtime that it has learned?** The ticket says that undoing a meal's move puts the outing after it back at the hours that it had then. That happens so long as the cat's round hasn't changed since. If it has, putting it back would break rule 1 (which is in SPEC.md), and only showing it there would break rule 12. So then `u` puts back just the mealtime, as `m` would, and the cat has to learn it again. For example, move Eric's breakfast from 07:00 to 05:00 on day 4, and undo that on day 5. His patrol was at 10:00, and is now shown at 08:00, still to be learned.
-- **What should `u` do when a cat is on the walkway that it would take down?** The ticket doesn't say, and `w` refuses. So `u` is refused too, in `w`'s words and with the cursor on that house. The change stays the next to be undone, so older ones wait until the cat has gone by.
+None.
 
 ## Rules that must always hold
 1. A cat changes its round only because of scents, meals and meetings that it has experienced.
@@ -52,6 +51,7 @@
 - A snag is only a warning. It isn't in the diary, and doesn't count towards troubles or peace.
 - A change is a press of `f`, `m`, `w` or `o` that altered a flap, a mealtime or a walkway. One that was refused, or left things as they were, isn't a change, and neither is an undo.
 - `u` moves the cursor to the change's house, and to the flap's hour or the hour that the meal returns to. For a walkway it keeps its hour. The answer is "Undone." and then what `f`, `m` or `w` says of that setting. With no change left it's "Nothing to undo.", and the cursor stays.
-- A meal that `u` moves is served and learned like one that `m` moves.
+- A meal that `u` moves is served and learned like one that `m` moves. `u` never makes a cat forget a mealtime that it has learned.
+- `u` is refused while a cat is on the walkway that it would take down, in `w`'s words and with the cursor on that house. The change stays the next to be undone, so older ones wait until the cat has gone by.
 - The answer to a key stays under the timetable, or under the rounds, until the cursor moves, another answer replaces it, or the player presses space or `n`.
 - Time stops for the help, for a terminal that's too small, and when peace is announced.
