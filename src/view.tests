@@ -2,6 +2,7 @@
 import random
 import ./cast { Cat }
 import ./snag
+import ./clock
 
 const up = "\x1b[A"
 const down = "\x1b[B"
@@ -537,14 +538,21 @@ test "an outing has one line for its locked flap, at the first hour that's locke
   expect player.read_snags() == snags_on_day_4[..10]
 }
 
+// Opens every flap, staggers the meals, and bridges the pond and the catmint.
+fn Player.set_winning_street(edit self) {
+  for cat in [Cat.duchess, Cat.eric] { _ = @press_at(cat, 0, "w") }
+  for at, (breakfast, supper) in [(9, 18), (9, 15), (7, 19), (5, 18), (9, 15), (7, 16)] {
+    cat = Cat.all[at]
+    for hour in [breakfast, supper] { _ = @press_at(cat, hour, "m") }
+    for hour in 0..24 {
+      if @app.street.is_locked(cat, hour) { _ = @press_at(cat, hour, "f") }
+    }
+  }
+}
+
 test "a street that's well arranged comes to have no snags, and then peace" {
   var player = Player.planning(skips: 0)
-  for cat in [Cat.clem, Cat.duchess] { _ = player.press_at(cat, 22, ("f" + right).repeat(8)) }
-  for cat in [Cat.duchess, Cat.eric] { _ = player.press_at(cat, 0, "w") }
-  for at, (breakfast, supper) in [(9, 18), (9, 15), (7, 19), (5, 18), (9, 15), (7, 16)] {
-    for hour in [breakfast, supper] { _ = player.press_at(Cat.all[at], hour, "m") }
-  }
-
+  player.set_winning_street()
   expect snags_on(player.press("nnnn")) == ["02:00 Biscuit and Clem both need the bird table."]
   screen = player.press("n")
   expect screen.contains("No snags.") and not screen.contains("Clashes") and snags_on(screen) == []
@@ -730,4 +738,69 @@ test "a meal that's undone to an hour already past is served at once" {
   expect player.undo() == "Undone. Eric's breakfast is now at 07:00."
   _ = player.press("n")
   expect player.read_diary().has("5 00:00 Eric now expects breakfast at 08:00.")
+}
+
+// Lets time pass until the clock next shows this time.
+fn Player.run_until(edit self, time: Str) {
+  while clock.time_text(@app.street.now) != time { @app.beat() }
+}
+
+test "an undo that comes after the moved meal was eaten says so, and leaves a snag" {
+  var player = Player.planning(skips: 0)
+  player.set_winning_street()
+  expect player.press("n".repeat(8)).contains("Peace has settled on the street, after 8 days.")
+  _ = player.press("r")
+  _ = player.press_at(:biscuit, 18, "m")
+  player.run_until("23:00")
+  expect player.undo() == "Undone. Biscuit's supper is now at 15:00, but at 18:00 on day 9."
+  screen = player.screen()
+  expect screen.contains("Clashes 0, locked flaps 0, meals to learn 1.")
+  expect snags_on(screen) == ["15:00 Biscuit has yet to learn this hour for supper."]
+  expect starts(screen, :biscuit)[2] == 16 and row(screen, "Biscuit").contains("><>shed??")
+}
+
+test "an undo that comes a minute before the moved meal leaves nothing to learn" {
+  var player = Player.planning(skips: 3)
+  _ = player.press_at(:eric, 5, "m")
+  player.run_until("04:59")
+  expect player.undo() == "Undone. Eric's breakfast is now at 07:00."
+  expect player.shows("Clashes 8, locked flaps 3, meals to learn 0.")
+}
+
+test "a cat learns the hour of a meal that it ate before the undo" {
+  var player = Player.planning(skips: 3)
+  _ = player.press_at(:eric, 5, "m")
+  player.run_until("06:00")
+  expect player.undo() == "Undone. Eric's breakfast is now at 07:00, but at 05:00 on day 4."
+  screen = player.screen()
+  expect screen.contains("Clashes 7, locked flaps 3, meals to learn 1.")
+  expect starts(screen, :eric) == [0, 8, 18] and row(screen, "Eric").contains("><>shed??")
+  _ = player.press("n")
+  expect player.read_diary().has("5 00:00 Eric now expects breakfast at 05:00.")
+}
+
+test "an undo to an hour already past says when the meal is about to be served" {
+  var player = Player.planning(skips: 3)
+  _ = player.press_at(:eric, 10, "m")
+  player.run_until(each("08:59", "09:00", "09:58"))
+  expect player.undo() == "Undone. Eric's breakfast is now at 07:00, but at 09:00 on day 4."
+  expect player.shows("Clashes 7, locked flaps 3, meals to learn 1.")
+  _ = player.press("n")
+  expect player.read_diary().has("5 00:00 Eric now expects breakfast at 09:00.")
+}
+
+test "a meal that was served at another hour is one to learn until the food is missed" {
+  var player = Player.planning(skips: 3)
+  _ = player.press_at(:clem, 5, "m" + (right + "f").repeat(13))
+  player.run_until("05:30")
+  answer = "Clem's breakfast is now at 07:00, but at 05:00 on day 4."
+  expect player.press_at(:clem, 7, "m").contains(answer)
+  player.run_until("17:59")
+  expect player.shows("Clashes 8, locked flaps 4, meals to learn 1.")
+  player.run_until("18:00")
+  expect player.shows("meals to learn 0.")
+  expect player.read_diary().has("4 18:00 Clem never got in for breakfast.")
+
+  // It was served at that hour all the same.
+  expect player.press_at(:clem, 7, "m").contains(answer)
 }
