@@ -1,6 +1,5 @@
 import random
 import ./cast { Outing }
-import ./plan
 
 // Counts a day's troubles by reading the whole diary, as a player would.
 fn troubles_on(app: App, day: Int) -> Int {
@@ -217,5 +216,41 @@ test "undoing a meal's move puts its outing back, unless the round has changed s
     if rng.below(3) == 0 { continue }
     app.undo()
     if app.street.round(cat) == round { expect trips(app.street, cat) == shown }
+  }
+}
+
+fn has_missed(street: Street, cat: Cat, meal: Meal, day: Int) -> Bool {
+  street.diary.any(entry => entry.at / 1440 + 1 == day and entry.event == :went_hungry(cat, meal))
+}
+
+// Each answer is checked against a copy of the game that's left alone until tomorrow.
+test "a cat learns no mealtime but the one that the answer to m or u gave" (
+  cat: Cat,
+  meal: Meal,
+  seed: u64,
+) {
+  var rng = random.new(seed), app = App.new()
+  for hour in 0..24 {
+    app.go_to(cat, hour)
+    if rng.below(3) == 0 { app.toggle_flap() }
+  }
+
+  flaps = app.changes.size
+  for _ in 0..15 {
+    for _ in 0..rng.below(400) { app.beat() }
+    app.go_to(cat, meal.earliest + rng.below(5))
+    if app.changes.size == flaps or rng.below(2) == 0 { app.move_meal() } else { app.undo() }
+
+    (set, day) = (app.street.mealtime(cat, meal), clock.day_of(app.street.now))
+    var left_alone = copy app
+    left_alone.skip_to_tomorrow()
+    learned = left_alone.street.round(cat).mealtime(meal)
+    if not plan.is_to_learn(app.street, cat, meal) {
+      expect learned == app.street.round(cat).mealtime(meal)
+    }
+
+    if has_missed(left_alone.street, cat, meal, day) { continue }
+    warning = if learned == set { "" } else { ", but at {hour_text(learned)} on day {day}" }
+    expect app.says("{cat.title}'s {meal.name} is now at {hour_text(set)}{warning}.")
   }
 }
