@@ -19,6 +19,7 @@ None.
 13. Looking at the rounds page changes nothing on the street, and teaches no cat anything.
 14. One `u` takes back one change, and alters no other flap, mealtime or walkway.
 15. Once every change is undone, all flaps, mealtimes and walkways are as the game began.
+16. If a meal doesn't count as still to be learned, and the player changes nothing, the cat expects it at the same hour tomorrow.
 
 ## Other rules that a player would notice
 - The street is the same in every game, and nothing in it is random. Clem's and Duchess's flaps start locked from 22:00 to 06:00.
@@ -44,8 +45,9 @@ None.
 - A walkway is refused at a garden that no cat crosses between its home and one of its outings' gardens. That's the sunny shed, and the ends of the row, which have a refusal of their own. Both are given even when there's no timber left.
 - Every diary entry can be read whole at 80 columns, on any day. One that's too long for a row goes on under its own words, and the street page leaves out an older entry rather than show a part of it.
 - The rounds page shows no rounds or snags until day 1 is over. Its keys work all the same, and are answered.
-- It shows each meal at the hour that's set, and each outing where the cat's round has it now. But while a meal is set for another hour than the cat expects, the outing after it is shown an hour after the meal as set, and marked as still to be learned. Snags are worked out from the outings as shown.
-- The page doesn't look ahead to midnight. So a meal that's moved, eaten and moved back is no snag that day, and is one to learn the next.
+- It shows each meal at the hour that's set, and each outing where the cat's round has it now. But while a meal is still to be learned, the outing after it is shown an hour after the meal as set, and marked so. Snags are worked out from the outings as shown.
+- A meal is still to be learned while it's set for another hour than the cat expects. So is one that today was served, or is about to be, at another hour than is set, unless that food has been missed.
+- The answer to `m` or `u` gives today's hour whenever it isn't the one that's set, even once the food has been missed. An overdue meal is served in the next minute, so at 08:59 the answer says 09:00.
 - An outing needs the cat's own garden, the one that it's going to, and each one between them that has no walkway. A clash is listed at the first hour that two outings share, a locked flap once for an outing at its first locked hour, and a meal to learn at the hour that's set.
 - Snags are listed by hour. Within an hour, clashes come first, then flaps, then meals, each in the house order of the first cat named and then of the second. Every one can be read whole at 80 by 24.
 - A snag is only a warning. It isn't in the diary, and doesn't count towards troubles or peace.

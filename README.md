@@ -35,7 +35,11 @@ To try something and take it back, press `u` on the street or the rounds page. I
 
     Undone. Eric's breakfast is now at 07:00.
 
-The clock, the diary and the timetable don't go back, and the cats forget nothing. So the outing after a meal goes back to its old hours unless the cat's round has changed since. A cat that has learned the new mealtime has to learn the old one again. If a cat is on a walkway that `u` would take down, nothing is undone, and you can try again once it has gone by.
+The clock, the diary and the timetable don't go back, and the cats forget nothing. So the outing after a meal goes back to its old hours unless the cat's round has changed since, or it's too late for today's meal. A cat that has learned the new mealtime has to learn the old one again. If a cat is on a walkway that `u` would take down, nothing is undone, and you can try again once it has gone by.
+
+A cat learns the hour at which its meal really came. If today's was served, or is about to be, at another hour than the one that's set, the answer to `m` or `u` says so. The meal then counts as still to be learned, unless the food is missed.
+
+    Undone. Eric's breakfast is now at 07:00, but at 09:00 on day 4.
 
 | Key | What it does |
 |-|-|
@@ -77,7 +81,8 @@ What you set:
 - **Once every change is undone, all flaps, mealtimes and walkways are as the game began.**
 
 The rounds page:
-- **An outing is marked as still to be learned exactly when its meal is set for another hour than the cat expects.** Then it's shown an hour after that meal. Any other has the hours of the cat's round today. That the cat is really out in those hours is only tested.
+- **An outing is marked as still to be learned if its meal is set for another hour than the cat expects,** and otherwise only if today's meal may teach the cat another hour. Then it's shown an hour after the meal as set. Any other has the hours of the cat's round today. That the cat is really out in those hours is only tested.
+- **If a meal isn't still to be learned, and you change nothing, the cat goes on expecting it at the same hour.** That today's meal never raises a false alarm is only tested.
 - **There are no snags exactly when,** in the outings as shown, no two cats need one garden in the same hour, no flap is locked during its cat's outing, and no meal is still to be learned. What the list says when there are snags is only tested, and so is the promise that a day with none has no trouble.
 - **Turning to this page, or any other, changes nothing on the street.**
 
@@ -103,7 +108,8 @@ Other tests cover:
 - That peace can be won from the keyboard, and doesn't come from doing nothing or from shutting the cats in.
 - That a day has no trouble if it begins with every cat indoors and no snags, and nothing is changed. That's tried on random rounds, and in games that are played by the list.
 - That the snags' lines, order and count match a plain hour-by-hour model, that every line can be read at 80 by 24, and that the rounds are drawn as they're worked out.
-- Where `u` puts the cursor and what it answers, that it does nothing on the other pages, and that a meal's outing goes back with it if the cat's round hasn't changed. Random games also compare each undo with a snapshot from before the change.
+- Where `u` puts the cursor and what it answers, that it does nothing on the other pages, and that a meal's outing goes back with it unless it's too late. Random games also compare each undo with a snapshot from before the change.
+- That the answer to `m` or `u` gives the hour at which today's meal is really served, and that the cat learns no other.
 - That the same keys give the same street and the same answers on the rounds page as on the street page.
 - The explanations of Clem's demands, even after midnight, and their loss after a week.
 - That every entry can be read whole, on all three pages that show them.

@@ -133,8 +133,12 @@ pub fn App.move_meal(edit self) {
   @notice = "They'll serve {hours.join(", and ")}."
 }
 
+// It names the day, since the answer may still be showing tomorrow.
 fn meal_words(street: Street, cat: Cat, meal: Meal) -> Text {
-  "{cat.title}'s {meal.name} is now at {hour_text(street.mealtime(cat, meal))}."
+  (set, served) = (street.mealtime(cat, meal), street.serving_hour(cat, meal))
+  setting = "{cat.title}'s {meal.name} is now at {hour_text(set)}"
+  if served == set { return "{setting}." }
+  "{setting}, but at {hour_text(served)} on day {clock.day_of(street.now)}."
 }
 
 pub fn App.toggle_walkway(edit self) {

@@ -79,8 +79,16 @@ test "a cat that has gone by isn't said to be on the walkway" {
   expect not app.says("There's a cat")
 }
 
-// Everything that a notice could truly say at this moment.
-fn true_notices(app: App) -> List<Text> {
+fn serving_hour_left_alone(take street: Street, cat: Cat, meal: Meal) -> Hour {
+  loop {
+    if street.houses[Int(cat)].served_at[Int(meal)] is some(hour) { return hour }
+    street.tick()
+  }
+}
+
+// Everything that a notice could truly say at this moment. `earlier` is the street as it was when
+// the notice was given.
+fn true_notices(app: App, earlier: Street) -> List<Text> {
   (street, cat, garden) = (app.street, app.cat, app.cat.home)
   (from, to) = (hour_text(app.hour), hour_text(app.hour + 1))
   flap = if street.is_locked(cat, app.hour) { "locked" } else { "open" }
@@ -92,7 +100,10 @@ fn true_notices(app: App) -> List<Text> {
   ]
   for meal in Meal.all {
     hour = street.houses[Int(cat)].mealtime(meal)
-    notices.push("{cat.title}'s {meal.name} is now at {hour_text(hour)}.")
+    served = serving_hour_left_alone(earlier, cat, meal)
+    day = clock.day_of(earlier.now)
+    warning = if served == hour { "" } else { ", but at {hour_text(served)} on day {day}" }
+    notices.push("{cat.title}'s {meal.name} is now at {hour_text(hour)}{warning}.")
   }
 
   notices += notices.map(setting => "Undone. {setting}")
@@ -124,7 +135,9 @@ test "a notice is true for as long as it's shown" (is_calm: Bool, seed: u64) {
   var rng = random.new(seed), app = if is_calm { nearly_at_peace() } else { App.new() }
   app.turn_to(:street)
   app.change_speed(1)
+  var earlier = copy app.street
   for _ in 0..60 {
+    shown = copy app.notice
     match rng.below(11) {
       0 | 1 => app.move_cursor(houses: rng.below(6), hours: rng.below(24))
       2 => app.toggle_flap()
@@ -139,7 +152,8 @@ test "a notice is true for as long as it's shown" (is_calm: Bool, seed: u64) {
       }
     }
 
-    if app.notice is some(notice) { expect true_notices(app).has(notice) }
+    if app.notice != shown { earlier = app.street }
+    if app.notice is some(notice) { expect true_notices(app, earlier).has(notice) }
   }
 }
 
@@ -204,17 +218,23 @@ fn trips(street: Street, cat: Cat) -> List<plan.Trip> {
   Outing.all.map(outing => plan.trip(street, cat, outing))
 }
 
-test "undoing a meal's move puts its outing back, unless the round has changed since" (seed: u64) {
+test "undoing a meal's move puts its outing back, unless it's too late" (seed: u64) {
   var rng = random.new(seed), app = App.new()
   for _ in 0..12 {
     (cat, meal) = (Cat.all[rng.below(6)], Meal.all[rng.below(2)])
     app.go_to(cat, meal.earliest + rng.below(5))
     if app.hour == app.street.mealtime(cat, meal) { continue }
-    (round, shown) = (app.street.round(cat), trips(app.street, cat))
+    round = app.street.round(cat)
+    var shown = trips(app.street, cat)
     app.move_meal()
     for _ in 0..rng.below(1440) { app.beat() }
     if rng.below(3) == 0 { continue }
     app.undo()
+    if serving_hour_left_alone(app.street, cat, meal) != app.hour {
+      edit after_meal = shown[Int(meal) + 1]
+      (after_meal.start, after_meal.is_to_learn) = (app.hour + 1, true)
+    }
+
     if app.street.round(cat) == round { expect trips(app.street, cat) == shown }
   }
 }

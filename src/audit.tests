@@ -18,7 +18,7 @@ type Move = flap(Cat, Hour) | meal(Cat, Meal, Hour) | walkway(Garden) | wait(Min
 // The onlooker's own account of a household's day.
 data Kitchen {
   mealtimes: [Hour; 2],
-  served: List<Meal> = [],
+  served: List<Serving> = [],
   bowl: Serving? = none,
   eaten: List<Serving> = [],
 }
@@ -28,8 +28,8 @@ fn Kitchen.pass_minute(edit self, now: Int, is_cat_in: Bool) -> Meal? {
   hour = now / 60 % 24
   var wasted: Serving? = none
   for meal in Meal.all {
-    if hour >= @mealtimes[Int(meal)] and not @served.has(meal) {
-      @served.push(meal)
+    if hour >= @mealtimes[Int(meal)] and not @served.any(it => it.meal == meal) {
+      @served.push(Serving { meal, hour })
       wasted = replace(edit @bowl, Serving { meal, hour })
     }
   }
@@ -211,7 +211,7 @@ fn Onlooker.watch_kitchen(edit self, cat: Cat, now: Int) {
   is_cat_in = @place(cat, now) is :indoors
   edit kitchen = @kitchens[Int(cat)]
   if now % 1440 == 0 {
-    expect kitchen.served == [:breakfast, :supper]
+    expect kitchen.served.map(it => it.meal) == [:breakfast, :supper]
     kitchen = Kitchen { mealtimes: kitchen.mealtimes }
   }
 
@@ -220,6 +220,7 @@ fn Onlooker.watch_kitchen(edit self, cat: Cat, now: Int) {
   }
 
   expect @street.houses[Int(cat)].bowl == kitchen.bowl
+  expect kitchen.served.all(it => @street.serving_hour(cat, it.meal) == it.hour)
 }
 
 fn Onlooker.place(self, cat: Cat, minute: Int) -> Place { @places[minute][Int(cat)] }

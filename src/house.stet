@@ -6,7 +6,7 @@ import ./mind { Serving }
 pub type House {
   pub readonly locked_hours: [Bool; 24],
   pub readonly mealtimes: [Hour; 2],
-  pub readonly is_served: [Bool; 2] = [false; 2],  // For each of today's meals.
+  pub readonly served_at: [Hour?; 2] = [none; 2],  // For each of today's meals.
   pub readonly bowl: Serving? = none,
 }
   // Every meal is due at an hour when the household will serve it.
@@ -33,17 +33,19 @@ pub fn House.move_meal(edit self, meal: Meal, hour: Hour) -> Bool {
   true
 }
 
+pub fn House.is_served(self, meal: Meal) -> Bool { @served_at[Int(meal)] is not none }
+
 // Fills the bowl if this meal is due, or has been moved to an hour that's already past. Returns
 // any food that had to be thrown away.
 pub fn House.serve(edit self, meal: Meal, hour: Hour) -> Serving? {
-  if @is_served[Int(meal)] or hour < @mealtime(meal) { return none }
-  @is_served[Int(meal)] = true
+  if @is_served(meal) or hour < @mealtime(meal) { return none }
+  @served_at[Int(meal)] = hour
   replace(edit @bowl, Serving { meal, hour })
 }
 
 pub fn House.empty_bowl(edit self) -> Serving? { @bowl.take() }
 
-pub fn House.start_day(edit self) { @is_served = [false; 2] }
+pub fn House.start_day(edit self) { @served_at = [none; 2] }
 
 test "a meal can only be moved within its hours" {
   var house = House.new(:fig)

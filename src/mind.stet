@@ -153,9 +153,17 @@ fn Mind.encounters_today(self) -> List<Encounter> {
 }
 
 // Today's meal, if the cat ate it and it wasn't served at the hour that the cat expected.
-fn Mind.surprising(self, meal: Meal) -> Serving? {
+pub fn Mind.surprising(self, meal: Meal) -> Serving? {
   claim if result is some(serving) {
     serving.meal == meal and serving.hour != @round.mealtime(meal) and @today.has(:meal(serving))
+  }
+
+  claim if result is none {
+    every experience in @today {
+      if experience is :meal(serving) and serving.meal == meal {
+        serving.hour == @round.mealtime(meal)
+      }
+    }
   }
 
   for experience in @today {

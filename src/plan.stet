@@ -7,9 +7,9 @@ import ./street { Street }
 // One cat's outing, as the rounds page shows it.
 pub data Trip { cat: Cat, outing: Outing, start: Int, is_to_learn: Bool }
 
-// Whether the meal is set for another hour than the cat expects.
+// Whether the meal is set for another hour than the cat expects, or today's may teach it another.
 pub fn is_to_learn(street: Street, cat: Cat, meal: Meal) -> Bool {
-  street.mealtime(cat, meal) != street.round(cat).mealtime(meal)
+  street.mealtime(cat, meal) != street.round(cat).mealtime(meal) or street.is_surprise(cat, meal)
 }
 
 pub fn trip(street: Street, cat: Cat, outing: Outing) -> Trip {
@@ -19,9 +19,10 @@ pub fn trip(street: Street, cat: Cat, outing: Outing) -> Trip {
   // Breakfast comes before the second outing, and supper before the third.
   spec set = street.houses[Int(cat)].mealtimes
   spec expected = street.round(cat).mealtimes
+  spec at = Int(outing) - 1
   claim result.is_to_learn
-    == (outing != :night and set[Int(outing) - 1] != expected[Int(outing) - 1])
-  claim if result.is_to_learn { result.start == set[Int(outing) - 1] + 1 }
+    == (outing != :night and (set[at] != expected[at] or street.is_surprise(cat, Meal.all[at])))
+  claim if result.is_to_learn { result.start == set[at] + 1 }
 
   if outing.follows is some(meal) and is_to_learn(street, cat, meal) {
     Trip { cat, outing, start: street.mealtime(cat, meal) + 1, is_to_learn: true }

@@ -27,11 +27,11 @@ test "the outing after a moved meal is shown an hour after it, until it's moved 
   expect patrol(street) == (10, false)
 }
 
-test "a meal that's moved, eaten and moved back is one to learn from the next day" {
+test "a meal that's moved, eaten and moved back is one to learn, that day and the next" {
   var street = on_day_4()
   expect street.move_meal(:eric, :breakfast, 5)
   street.pass(6 * 60)
-  expect street.move_meal(:eric, :breakfast, 7) and patrol(street) == (10, false)
+  expect street.move_meal(:eric, :breakfast, 7) and patrol(street) == (8, true)
   street.pass(18 * 60)
   expect patrol(street) == (8, true)
 }

@@ -208,7 +208,7 @@ spec fn remembers_only_this_minute(before: Street, after: Street) -> Bool {
 }
 
 spec fn is_served(street: Street, cat: Cat, meal: Meal) -> Bool {
-  street.houses[Int(cat)].is_served[Int(meal)]
+  street.houses[Int(cat)].served_at[Int(meal)] is not none
 }
 
 // The hour at which the household means to serve a meal, whatever its cat expects.

@@ -54,6 +54,7 @@ spec fn surprises_nobody(street: Street) -> Bool {
   every cat: Cat {
     every meal: Meal {
       street.houses[Int(cat)].mealtimes[Int(meal)] == street.round(cat).mealtimes[Int(meal)]
+        and not street.is_surprise(cat, meal)
     }
   }
 }

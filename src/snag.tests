@@ -1,16 +1,23 @@
 import random
 import ./peace
 
+// `at` is 0 for breakfast, and 1 for supper.
+fn model_is_to_learn(street: Street, cat: Cat, at: Int) -> Bool {
+  house = street.houses[Int(cat)]
+  set = house.mealtimes[at]
+  if set != street.round(cat).mealtimes[at] { return true }
+  served = house.served_at[at] else return (street.now + 1) % 1440 / 60 > set
+  served != set and not street.diary.any(entry => {
+    entry.at / 1440 == street.now / 1440 and entry.event == :went_hungry(cat, Meal.all[at])
+  })
+}
+
 // The hour at which an outing is shown to begin.
 fn model_start(street: Street, cat: Cat, outing: Outing) -> Int {
   (round, set) = (street.round(cat), street.houses[Int(cat)].mealtimes)
   if outing == :night { return round.delays[0] }
   meal = Int(outing) - 1
-  if set[meal] == round.mealtimes[meal] {
-    set[meal] + 1 + round.delays[meal + 1]
-  } else {
-    set[meal] + 1
-  }
+  set[meal] + 1 + if model_is_to_learn(street, cat, meal) { 0 } else { round.delays[meal + 1] }
 }
 
 fn model_outing(street: Street, cat: Cat, hour: Int) -> Outing? {
@@ -56,8 +63,7 @@ fn model_lines(street: Street) -> List<Text> {
 
     for cat in Cat.all {
       for at, meal in ["breakfast", "supper"] {
-        if street.houses[Int(cat)].mealtimes[at] == hour
-            and street.round(cat).mealtimes[at] != hour {
+        if street.houses[Int(cat)].mealtimes[at] == hour and model_is_to_learn(street, cat, at) {
           lines.push("{stamp} {cat.title} has yet to learn this hour for {meal}.")
         }
       }

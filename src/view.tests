@@ -735,7 +735,7 @@ test "a meal that's undone to an hour already past is served at once" {
   var player = Player.planning(skips: 3)
   _ = player.press_at(:eric, 10, "m")
   for _ in 0..8 * 60 { player.app.beat() }
-  expect player.undo() == "Undone. Eric's breakfast is now at 07:00."
+  expect player.undo() == "Undone. Eric's breakfast is now at 07:00, but at 08:00 on day 4."
   _ = player.press("n")
   expect player.read_diary().has("5 00:00 Eric now expects breakfast at 08:00.")
 }
