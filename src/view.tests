@@ -319,6 +319,11 @@ test "the help explains the rounds page, and the street's signs" {
   }
 }
 
+test "the help says that a cat that's shut out spoils peace" {
+  var player = Player.new()
+  expect player.press("?").words().list().join(" ").contains("no cat shut out for an hour")
+}
+
 test "a terminal that's too small says so, and time waits for a larger one" {
   var player = Player.new()
   player.session.resize(each((79, 24), (80, 23)))
@@ -803,4 +808,34 @@ test "a meal that was served at another hour is one to learn until the food is m
 
   // It was served at that hour all the same.
   expect player.press_at(:clem, 7, "m").contains(answer)
+}
+
+fn Player.shut_outs(edit self, day: Int) -> List<Text> {
+  @read_diary().filter(line => line.starts_with("{day} ") and line.contains("shut out"))
+}
+
+test "there's no peace while your cat is shut out every night" {
+  var player = Player.planning(skips: 0)
+  player.set_winning_street()
+  _ = player.press_at(:clem, 22, ("f" + right).repeat(8))
+  for _ in 0..10 { expect not player.press("n").contains("Peace has settled") }
+  expect player.app.tallies[4..].map(day => day.troubles()) == [2; 6]
+  expect player.shut_outs(day: 9) == [
+    "9 02:52 Clem has been shut out for an hour.",
+    "9 23:52 Clem has been shut out for an hour.",
+  ]
+
+  for hour in [22, 1] { _ = player.press_at(:clem, hour, "f") }
+  expect player.press("nnn").contains("Peace has settled on the street, after 13 days.")
+}
+
+test "any cat's long wait to get in is one trouble, and a short wait is none" {
+  var player = Player.planning(skips: 0)
+  player.set_winning_street()
+  _ = player.press("n".repeat(8))
+  _ = player.press_at(:admiral, 1, ("f" + right).repeat(4))
+  _ = player.press_at(:clem, 11, "fn")
+  expect player.app.tallies[8].troubles() == 5
+  expect player.shut_outs(day: 9) == ["9 02:52 Admiral has been shut out for an hour."]
+  expect player.read_diary().any(line => line.starts_with("9 11:52 Clem wants in."))
 }
