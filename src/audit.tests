@@ -7,6 +7,7 @@ import ./clock { Hour }
 import ./demand as demands
 import ./diary { Demand, Entry, Event }
 import ./mind { Contact, Serving }
+import ./peace
 import ./round { Round }
 import ./street { Place, Street }
 import ./timetable { Timetable }
@@ -54,6 +55,9 @@ type Onlooker {
   frights: List<List<Fright>> = List.filled(6, []),
   minutes_at_haunt: [Int; 6] = [0; 6],
   missed_outings: List<Entry> = [],
+  busy_until: [Int; 6] = [0; 6],
+  waiting_since: [Int?; 6] = [none; 6],  // When each cat came to its flap to go in.
+  long_waits: List<(Int, Cat)> = [],     // The minute in which each reached an hour.
   last_demand: (Int, Demand)? = none,
   last_turn: (Outing, Int)? = none,  // The last outing that Clem was due out on, and when it began.
 }
@@ -107,6 +111,7 @@ fn Onlooker.watch_minute(edit self) {
   now = @places.size
   @places.push(@street.places)
   expect @street.diary[written..].all(entry => entry.at == now)
+  for cat in Cat.all { @watch_flap(cat, now) }
   news = @street.diary[written..].map(entry => entry.event)
   for event in news {
     if event is :asked(demand) { @check_demand(demand, now) } else { @check_fright(event, now) }
@@ -142,6 +147,7 @@ fn Onlooker.check_fright(edit self, event: Event, now: Int) {
     expect winner != loser and not @is_scared(winner, now) and not @is_scared(loser, now)
     expect @place(winner, now) == :garden(garden) and @place(loser, now) == :garden(garden)
     @frights[Int(loser)].push(Fright { at: now, contact: :meeting, rival: winner })
+    for cat in [winner, loser] { @busy_until[Int(cat)] = now + 8 }
   }
 
   if event is :turned_back(cat, rival, garden) {
@@ -207,6 +213,22 @@ fn Onlooker.watch_outing(edit self, cat: Cat, outing: Outing, now: Int) {
   }
 }
 
+// A cat in its own garden goes to its flap as soon as it's free and has no reason to be out.
+fn Onlooker.watch_flap(edit self, cat: Cat, now: Int) {
+  (at, here) = (Int(cat), @place(cat, now))
+  if here != @place(cat, now - 1) {
+    (@waiting_since[at], @busy_until[at]) = (none, now + 5)
+  } else if here == :garden(cat.home) and now >= @busy_until[at] {
+    if Outing.all.any(outing => @is_due_out(cat, outing, now)) and not @is_scared(cat, now) {
+      @waiting_since[at] = none
+    } else if @waiting_since[at] is none {
+      (@waiting_since[at], @busy_until[at]) = (now, now + 3)
+    }
+  }
+
+  if @waiting_since[at] == now - 60 { @long_waits.push((now, cat)) }
+}
+
 fn Onlooker.watch_kitchen(edit self, cat: Cat, now: Int) {
   is_cat_in = @place(cat, now) is :indoors
   edit kitchen = @kitchens[Int(cat)]
@@ -259,6 +281,20 @@ fn Onlooker.check_change(self, cat: Cat, before: Round, midnight: Int, news: [Ev
 fn Onlooker.check_diary(self) {
   expect @street.diary.filter(entry => entry.event is :went_hungry(_, _)) == @wasted_meals
   expect @street.diary.filter(entry => entry.event is :missed_outing(_, _)) == @missed_outings
+  lines = @street.diary.map(entry => "{entry.at} {entry.event.words()}")
+  expect lines.filter(line => line.contains("shut out"))
+    == @long_waits.map(((at, cat)) => "{at} {cat.title} has been shut out for an hour.")
+}
+
+// Each thing that went wrong for a cat is one trouble, on the day that it happened.
+fn Onlooker.check_troubles(self) {
+  defeats = @frights.flat_map(frights => frights.filter(it => it.contact == :meeting))
+  minutes = defeats.map(it => it.at)
+    + (@wasted_meals + @missed_outings).map(entry => Int(entry.at))
+    + @long_waits.map(((at, _)) => at)
+  for day in 0..@places.size / 1440 {
+    expect peace.tally(@street.diary, day + 1).troubles() == minutes.count(at => at / 1440 == day)
+  }
 }
 
 // Checks each of the last 24 hours, counting the one that's under way.
@@ -350,6 +386,7 @@ fn audit(moves: [Move]) {
   // This gives the last moves a night to take effect.
   for _ in 0..3 { onlooker.play(:wait(500)) }
   onlooker.check_diary()
+  onlooker.check_troubles()
   onlooker.check_timetable()
   onlooker.check_week()
   onlooker.check_explanations()
@@ -377,4 +414,17 @@ test "the rules hold through a month of meddling" { audit(meddling(each(1, 2, 3)
 // Generated moves make short games. Run this with `--for` to search longer ones.
 test "the rules hold through any ten days of meddling" (seed: u64) {
   audit(meddling(seed, turns: 50))
+}
+
+// Single hours seldom keep a cat waiting, so this locks and opens flaps for hours on end.
+test "the rules hold while cats are shut in and out" (seed: u64) {
+  var rng = random.new(seed), moves = List<Move>()
+  for move in meddling(seed, turns: 25) {
+    moves.push(move)
+    if move is :flap(cat, first) {
+      for hour in first + 1..first + rng.below(12) { moves.push(:flap(cat, hour % 24)) }
+    }
+  }
+
+  audit(moves)
 }
