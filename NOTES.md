@@ -20,6 +20,7 @@ None.
 14. One `u` takes back one change, and alters no other flap, mealtime or walkway.
 15. Once every change is undone, all flaps, mealtimes and walkways are as the game began.
 16. If a meal doesn't count as still to be learned, and the player changes nothing, the cat expects it at the same hour tomorrow.
+17. A day on which a cat's wait to get in reaches an hour never counts towards peace.
 
 ## Other rules that a player would notice
 - The street is the same in every game, and nothing in it is random. Clem's and Duchess's flaps start locked from 22:00 to 06:00.
@@ -37,6 +38,7 @@ None.
 - A mark fades in four hours. A cat turns back only from a bolder cat's, and only if it's fresher than 10 to 45 minutes, depending on the cat. That isn't counted as trouble.
 - An outing is missed unless the cat has 15 minutes in peace at the garden that it set out for. Time doesn't count while it's scared or should be on its way home, but a standoff that it wins does.
 - A cat uses only its own flap, and waits there for three minutes even if it's open. Each time Clem does, that's a demand.
+- A wait to get in begins when the cat comes to its flap, and ends when it gets in or leaves for an outing, even one to its own garden. A cat that gets in just as the hour is up wasn't shut out. One that's still waiting then is one trouble, on that day, however much longer it waits. That changes no round, and puts no mark on the timetable.
 - A demand is explained only by what the timetable has seen in the last seven finished days. One day that bears it out gives a guess, two give the reason, and older demands lose their explanations.
 - A day bears out Clem's turn at a garden if, in that outing's two hours, the timetable has her or her own `!` there. It bears out a scare if it has the other cat in that garden at that hour. A day counts once.
 - A slot with more than three signs shows its first two cats and `+`. If any sign is a `!`, it shows the first cat, `+`, and one `!` in the colour of the first cat that missed.

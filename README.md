@@ -8,7 +8,7 @@ Build it, and run it in a terminal of at least 80 by 24:
     tmp/main
 
 ## Playing
-Peace is three days running with no standoff, and no outing or meal missed. The top line charts each day's troubles.
+Peace is three days running with no standoff, no outing or meal missed, and no cat shut out for an hour. A cat is shut out if it has come to its flap to go in, and is still waiting there an hour later. Each of these is one trouble, and the top line charts each day's.
 
 The timetable has a row for each garden and a column for each hour. A capital is a cat that stayed, a small letter one that passed, and bold one that came the day before too. Red is a standoff, `!` a missed outing, and `+` means that there's more than fits. A crowded slot keeps one `!`, as in `c+!`. Clem's demands are arrows below it, up for out and down for in. At first the diary can only say "Who knows why?" of them. After a day it guesses, and after two it knows, even if she missed her turn on those days:
 
@@ -69,6 +69,7 @@ The diary and the timetable:
 - **The diary only grows, and its entries are dated when they happen.** A cat that "turns back" was in that garden, where the bolder cat's mark was fresh. A round that's said to have changed did so, and the cause that's given really happened.
 - **Clem asks to go out only from indoors, and to come in only from her own garden.** If she gives a scare as her reason, it was real, and was her latest.
 - **An outing with under 15 minutes at its garden is reported as missed,** so shutting a cat in can't hide it.
+- **The diary says that a cat has been shut out exactly when its wait to get in reaches an hour.** A wait ends only when the cat gets in or is due out on an outing. That a wait begins as soon as a cat comes home to its flap, and is reported just once, is only tested.
 - **There's peace exactly when no troubles were counted on the last three days.** The counting is only tested.
 - **The timetable counts each minute once, with exactly the cats that were in each garden.** It marks a standoff or a missed outing only where and when the diary has one, and keeps the last seven finished days unchanged.
 
@@ -96,6 +97,7 @@ The rounds page:
 src/audit.tests plays at random while an onlooker notes where each cat is, and keeps its own account of the flaps, bowls and outings. It checks:
 - That no standoff or change of round is left out of the diary, and that a change's line names its real cause.
 - That an outing or a meal that's reported as missed really was.
+- That each wait to get in that reaches an hour is in the diary once, and that a day's troubles are just its standoffs, its missed outings and meals, and those waits.
 - That a cat does learn each mealtime at which it eats.
 - That Clem asks each time before she uses her flap, and that a demand names the right outing.
 - That none of yesterday's demands is still a mystery, and that each is explained just as far as the last week bears it out.
@@ -105,7 +107,7 @@ Other tests cover:
 - That cats do turn back and move their outings, and which hour they choose. One that loses a standoff on the same outing four days running has moved it, unless it's beaten at the other hours too.
 - That some cat does use each walkway that can be put up.
 - That each day's tally has all of its troubles.
-- That peace can be won from the keyboard, and doesn't come from doing nothing or from shutting the cats in.
+- That peace can be won from the keyboard, and doesn't come from doing nothing or from shutting the cats in or out.
 - That a day has no trouble if it begins with every cat indoors and no snags, and nothing is changed. That's tried on random rounds, and in games that are played by the list.
 - That the snags' lines, order and count match a plain hour-by-hour model, that every line can be read at 80 by 24, and that the rounds are drawn as they're worked out.
 - Where `u` puts the cursor and what it answers, that it does nothing on the other pages, and that a meal's outing goes back with it unless it's too late. Random games also compare each undo with a snapshot from before the change.

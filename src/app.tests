@@ -5,7 +5,7 @@ import ./cast { Outing }
 fn troubles_on(app: App, day: Int) -> Int {
   app.street.diary.count(entry => {
     entry.at / 1440 + 1 == day
-      and ["Standoff", "gets no time", "never got in"].any(
+      and ["Standoff", "gets no time", "never got in", "shut out"].any(
         sign => entry.event.words().contains(sign)
       )
   })

@@ -18,6 +18,7 @@ pub type Event =
   | turned_back(Cat, rival: Cat, Garden)
   | missed_outing(Cat, Outing)
   | went_hungry(Cat, Meal)
+  | shut_out(Cat)
   | shifted(Cat, Shift)
 
 pub data Entry { at: Minute, event: Event }
@@ -37,6 +38,7 @@ pub fn Event.words(self) -> Text {
     :missed_outing(cat, outing) =>
       "{cat.title} gets no time at the {cat.haunt(outing).title} on the {outing.title}."
     :went_hungry(cat, meal) => "{cat.title} never got in for {meal.name}."
+    :shut_out(cat) => "{cat.title} has been shut out for an hour."
     :shifted(cat, :mealtime(serving)) =>
       "{cat.title} now expects {serving.meal.name} at {hour_text(serving.hour)}."
     :shifted(cat, :outing(outing, to, because)) => {

@@ -12,6 +12,7 @@ test words_of {
   :turned_back(:fig, :duchess, :mint) => "Fig smells Duchess by the catmint, and turns back."
   :missed_outing(:fig, :evening)      => "Fig gets no time at the pond on the evening stroll."
   :went_hungry(:fig, :supper)         => "Fig never got in for supper."
+  :shut_out(:fig)                     => "Fig has been shut out for an hour."
 }
 
 test "a changed round is put down to its real cause" {

@@ -15,15 +15,7 @@ pub fn show() {
         four in one hour. ><> is a mealtime, or food in a house's bowl.
         """,
     )
-    paragraph(
-      "r",
-      """
-        shows all six rounds from day 2, with ? on an outing that's still to be learned. Below
-        them are the snags that may lead to trouble: two cats that need a garden at once, a flap
-        that's locked during an outing, a new mealtime.
-        """,
-    )
-    ui.column(() => house_keys())
+    ui.column(() => keys())
   }))
 }
 
@@ -36,10 +28,24 @@ fn introduction() {
       scared by a fresh scent, may try another hour the next day, but the rest is up to you.
       """,
   )
-  paragraph("Peace", "is three days running with no standoff, and no outing or meal missed.")
+  paragraph(
+    "Peace",
+    """
+      is three days running with no standoff, no outing or meal missed, and no cat shut out for
+      an hour.
+      """,
+  )
 }
 
-fn house_keys() {
+fn keys() {
+  paragraph(
+    "r",
+    """
+      shows all six rounds from day 2, with ? on an outing that's still to be learned. Below
+      them are the snags that may lead to trouble: two cats that need a garden at once, a flap
+      that's locked during an outing, a new mealtime.
+      """,
+  )
   paragraph("f", "locks or opens the flap of the house at the cursor, for that hour each day.")
   paragraph(
     "m",

@@ -58,7 +58,7 @@ fn style_of(entry: Entry) -> Style {
   match entry.event {
     :asked(_) => palette.for_cat(your_cat)
     :standoff(_, _, _) => Style { color: :red }
-    :missed_outing(_, _) | :went_hungry(_, _) => Style { color: :yellow }
+    :missed_outing(_, _) | :went_hungry(_, _) | :shut_out(_) => Style { color: :yellow }
     :turned_back(_, _, _) => palette.plain
     :shifted(_, _) => palette.good
   }

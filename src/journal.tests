@@ -75,3 +75,6 @@ test "the street shows the newest entries whole, and as many as fit" (seed: u64,
     }
   }
 }
+
+expect style_of(Entry { at: 0, event: :shut_out(:fig) })
+  == style_of(Entry { at: 0, event: :went_hungry(:fig, :supper) })

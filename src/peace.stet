@@ -6,9 +6,13 @@ import ./diary { Entry }
 pub const calm_days_needed = 3
 
 // A day's troubles. A cat that turns back from a scent has avoided trouble, so that isn't one.
-pub data Tally { standoffs: Size = 0, missed: Size = 0 }  // `missed` counts outings and meals.
+pub data Tally {
+  standoffs: Size = 0,
+  missed: Size = 0,  // Outings and meals.
+  shut_out: Size = 0,
+}
 
-pub fn Tally.troubles(self) -> Size { @standoffs + @missed }
+pub fn Tally.troubles(self) -> Size { @standoffs + @missed + @shut_out }
 
 pub fn tally(entries: [Entry], day: Size) -> Tally {
   var counted = Tally {}
@@ -17,6 +21,7 @@ pub fn tally(entries: [Entry], day: Size) -> Tally {
     match entry.event {
       :standoff(_, _, _) => counted.standoffs += 1
       :missed_outing(_, _) | :went_hungry(_, _) => counted.missed += 1
+      :shut_out(_) => counted.shut_out += 1
       :asked(_) | :turned_back(_, _, _) | :shifted(_, _) => {}
     }
   }
@@ -29,8 +34,9 @@ pub type Outlook = too_soon | worsening | stuck | settling | calm(days: Size) | 
 // Compares the last finished day with the three before it. Up to a quarter either way is no change.
 pub fn outlook(days: [Tally]) -> Outlook {
   claim (result == :peace)
-    == (days.size >= 3
-      and every at in days.size - 3..days.size { days[at].standoffs == 0 and days[at].missed == 0 })
+    == (days.size >= 3 and every at in days.size - 3..days.size {
+      days[at].standoffs == 0 and days[at].missed == 0 and days[at].shut_out == 0
+    })
 
   last = days.last() else return :too_soon
   calm_days = days.size - (days.find_last_where(day => day.troubles() > 0).map(at => at + 1) else 0)

@@ -9,6 +9,7 @@ expect outlook_after([9, 4, 4, 4]) == :settling and outlook_after([9, 4, 4, 4, 4
 expect outlook_after([4, 0, 0]) == :calm(2) and outlook_after([4, 0, 0, 0]) == :peace
 expect outlook_after([0, 0, 0, 1]) == :worsening
 expect outlook([Tally {}, Tally {}, Tally { missed: 1 }]) == :worsening
+expect outlook([Tally {}, Tally {}, Tally { shut_out: 1 }]) == :worsening
 
 test "a day's tally has its standoffs, and its missed outings and meals" {
   entries = [
@@ -20,4 +21,9 @@ test "a day's tally has its standoffs, and its missed outings and meals" {
     Entry { at: 2880, event: :standoff(:eric, :fig, :mint) },
   ]
   expect tally(entries, 2) == Tally { standoffs: 1, missed: 2 }
+}
+
+test "a wait that reaches an hour at midnight is the new day's trouble" {
+  entries = [Entry { at: 1440, event: :shut_out(:clem) }]
+  expect tally(entries, 1) == Tally {} and tally(entries, 2) == Tally { shut_out: 1 }
 }

@@ -122,7 +122,7 @@ fn draw_visitors(edit frame: Frame, street: Street, garden: Garden) {
 fn sprite(street: Street, cat: Cat) -> Text {
   (activity, initial) = (street.activities[Int(cat)], cat.initial())
   if street.now < activity.bristling_until { return "*^{initial}^* hss" }
-  if activity.is_at_flap { return "=^{initial}^= mew" }
+  if activity.at_flap_since is not none { return "=^{initial}^= mew" }
   if street.is_scared(cat) { return "=_{initial}_=!" }
   if street.place(cat) is :indoors { "=-{initial}-= z" } else { "=^{initial}^=" }
 }

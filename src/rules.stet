@@ -118,6 +118,39 @@ spec fn is_true_demand(before: Street, after: Street, demand: Demand) -> Bool {
   }
 }
 
+spec fn at_flap_since(street: Street, cat: Cat) -> Minute? {
+  street.activities[Int(cat)].at_flap_since
+}
+
+// It's outside, and came to its flap just an hour ago.
+spec fn has_waited_an_hour(street: Street, cat: Cat) -> Bool {
+  street.place(cat) is not :indoors
+    and at_flap_since(street, cat) is some(since)
+    and street.now == since + 60
+}
+
+spec fn long_wait_is_reported(street: Street, cat: Cat) -> Bool {
+  if has_waited_an_hour(street, cat) {
+    street.diary.has(Entry { at: street.now, event: :shut_out(cat) })
+  }
+}
+
+// A wait at a flap is timed from the minute that it begins, and is never begun again. One to get in
+// ends only when the cat is in, or is due out on an outing.
+spec fn waits_are_timed(before: Street, after: Street) -> Bool {
+  every cat: Cat {
+    match (at_flap_since(before, cat), at_flap_since(after, cat)) {
+      (none, none) => true
+      (none, some(since)) => since == after.now
+        and (after.place(cat) is :indoors or after.place(cat) == :garden(cat.home))
+      (some(was), some(since)) => since == was and after.place(cat) == before.place(cat)
+      (some(_), none) => before.place(cat) != :garden(cat.home)
+        or after.place(cat) is :indoors
+        or is_due_out(after, cat)
+    }
+  }
+}
+
 // That a missed outing or meal really was missed is only tested, by the audit.
 spec fn is_true(before: Street, after: Street, event: Event) -> Bool {
   match event {
@@ -129,6 +162,7 @@ spec fn is_true(before: Street, after: Street, event: Event) -> Bool {
       and was_just_scared(after, cat)
     :shifted(cat, shift) =>
       mind.is_true_shift(shift, before.round(cat), after.round(cat), before.minds[Int(cat)].today)
+    :shut_out(cat) => has_waited_an_hour(after, cat)
     :asked(demand) => is_true_demand(before, after, demand)
     :missed_outing(_, _) | :went_hungry(_, _) => true
   }
@@ -150,6 +184,7 @@ spec fn phase_of(event: Event) -> Phase {
     :asked(_) => :moving
     :standoff(_, _, _) | :turned_back(_, _, _) | :missed_outing(_, _) | :went_hungry(_, _) =>
       :reacting
+    :shut_out(_) => :reacting
   }
 }
 
@@ -308,6 +343,7 @@ spec fn is_reaction(before: Street, after: Street) -> Bool {
         if is_served(before, cat, meal) { is_served(after, cat, meal) }
       }
     })
+    and (every cat: Cat { at_flap_since(after, cat) == at_flap_since(before, cat) })
     and flaps_stay_as_set(before, after)
     and meals_stay_as_set(before, after)
     and adds_only_true_entries(before, after)

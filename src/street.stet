@@ -20,6 +20,9 @@ const minutes_scared = 30
 // An outing is missed unless the cat has this long in peace at its haunt.
 const minutes_to_enjoy = 15
 
+// A cat is shut out if it's still waiting to get in after this long.
+const minutes_shut_out = 60
+
 // There's only so much timber, but a walkway can be taken down and put up somewhere else.
 pub const max_walkways = 2
 
@@ -37,7 +40,7 @@ pub data Activity {
   minutes_enjoyed: Size = 0,           // On this outing.
   last_outing: (Outing, Int)? = none,  // The last that it set out for, with its starting hour.
   last_scare: Encounter? = none,
-  is_at_flap: Bool = false,  // It's waiting to go in or out.
+  at_flap_since: Minute? = none,  // It's waiting to go in or out.
 }
 
 // Each array has an item for each cat, or for each cat's house.
@@ -71,6 +74,7 @@ pub type Street {
   claim every method { cats_invent_no_past(old self, self) }
   claim every method { serves_each_meal_once(old self, self) }
   claim every method { no_food_vanishes(old self, self) }
+  claim every method { waits_are_timed(old self, self) }
 
   // These four count time at a haunt, and each claims `outing_is_judged` instead.
   claim every method except [tick, react, take_turn, enjoy] { credits_nobody(old self, self) }
@@ -159,6 +163,7 @@ pub fn Street.toggle_walkway(edit self, garden: Garden) {
 pub fn Street.tick(edit self) {
   claim @now == old @now + 1
   claim every cat: Cat { outing_is_judged(old self, self, cat) }
+  claim every cat: Cat { long_wait_is_reported(self, cat) }
   claim every cat: Cat { has_marked_its_place(self, cat) }
   claim if clock.minute_of_day(@now) == 0 { remembers_only_this_minute(old self, self) }
   claim if clock.minute_of_day(@now) == 0 { has_served_nothing(self) }
@@ -200,6 +205,10 @@ fn Street.move_cats(edit self) {
     invariant adds_only(old self, self, :moving) and adds_only_true_entries(old self, self)
     invariant at > Int(your_cat) or @diary == old @diary
     invariant every waiting in at..6 { @places[waiting] == (old @places)[waiting] }
+    invariant waits_are_timed(old self, self)
+    invariant every waiting in at..6 {
+      @activities[waiting].at_flap_since == (old @activities)[waiting].at_flap_since
+    }
 
     @walk(cat)
   }
@@ -210,6 +219,7 @@ fn Street.react(edit self) {
   claim is_reaction(old self, self)
   claim every cat: Cat { has_served_what_is_due(self, cat) }
   claim every cat: Cat { outing_is_judged(old self, self, cat) }
+  claim every cat: Cat { long_wait_is_reported(self, cat) }
 
   @settle_standoffs()
   for at, cat in Cat.all {
@@ -217,6 +227,7 @@ fn Street.react(edit self) {
     invariant is_reaction(old self, self)
     invariant every done in Cat.all[..at] { has_served_what_is_due(self, done) }
     invariant every done in Cat.all[..at] { outing_is_judged(old self, self, done) }
+    invariant every done in Cat.all[..at] { long_wait_is_reported(self, done) }
     invariant every waiting in Cat.all[at..] {
       enjoyed(self, waiting) == enjoyed(old self, waiting)
     }
@@ -243,6 +254,7 @@ fn Street.settle_standoffs(edit self) {
 fn Street.take_turn(edit self, cat: Cat) {
   claim is_reaction(old self, self)
   claim has_served_what_is_due(self, cat)
+  claim long_wait_is_reported(self, cat)
   claim outing_is_judged(old self, self, cat)
   claim every other: Cat {
     other == cat or enjoyed(self, other) == enjoyed(old self, other)
@@ -257,6 +269,7 @@ fn Street.take_turn(edit self, cat: Cat) {
   }
 
   @feed(cat)
+  @report_long_wait(cat)
   @enjoy(cat)
 }
 
@@ -279,6 +292,15 @@ fn Street.feed(edit self, cat: Cat) {
   } else if clock.minute_of_day(@now) == clock.minutes_per_day - 1 {
     if @houses[Int(cat)].empty_bowl() is some(uneaten) { @write(:went_hungry(cat, uneaten.meal)) }
   }
+}
+
+// A cat that got in this very minute is no longer waiting.
+fn Street.report_long_wait(edit self, cat: Cat) {
+  claim is_reaction(old self, self)
+  claim long_wait_is_reported(self, cat)
+
+  since = @activities[Int(cat)].at_flap_since else return
+  if @place(cat) is not :indoors and @now - since == minutes_shut_out { @write(:shut_out(cat)) }
 }
 
 // The outing that the cat's round has for this hour.
@@ -331,15 +353,15 @@ fn Street.walk(edit self, cat: Cat) {
   if @now < activity.busy_until { return }
 
   uses_flap = (from is :indoors) != (to is :indoors)
-  if uses_flap and not activity.is_at_flap {
-    activity.is_at_flap = true
+  if uses_flap and activity.at_flap_since is none {
+    activity.at_flap_since = @now
     activity.busy_until = @now + minutes_at_flap
     if cat == your_cat { @write(:asked(@demand(cat))) }
     return
   }
 
   if uses_flap and is_locked { return }
-  activity.is_at_flap = false
+  activity.at_flap_since = none
   if to == from { return }
   activity.arrived_at = @now
   activity.busy_until = @now + minutes_per_garden

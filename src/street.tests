@@ -50,7 +50,7 @@ test "a cat that's locked in waits at the flap, and goes when it opens" {
   var street = street_of([:admiral])
   street.toggle_flap(:admiral, 9)
   street.run_until(1, 9, 59)
-  expect street.place(:admiral) == :indoors and street.activities[0].is_at_flap
+  expect street.place(:admiral) == :indoors and street.activities[0].at_flap_since is not none
   street.tick()
   expect street.place(:admiral) == :garden(:heap)
 }
@@ -59,7 +59,7 @@ test "a cat that's locked out waits in its own garden" {
   var street = street_of([:admiral])
   for hour in 10..12 { street.toggle_flap(:admiral, hour) }
   street.run_until(1, 11, 59)
-  expect street.place(:admiral) == :garden(:heap) and street.activities[0].is_at_flap
+  expect street.place(:admiral) == :garden(:heap) and street.activities[0].at_flap_since is not none
   street.tick()
   expect street.place(:admiral) == :indoors
 }
@@ -102,7 +102,10 @@ test "a cat that comes in late learns when its meal was served, even if it has b
   street.run_until(1, 7)
   expect street.move_meal(:admiral, :breakfast, 10)
   street.run_until(2, 0)
-  expect street.news_of(:admiral) == ["00:00 Admiral now expects breakfast at 06:00."]
+  expect street.news_of(:admiral) == [
+    "02:52 Admiral has been shut out for an hour.",
+    "00:00 Admiral now expects breakfast at 06:00.",
+  ]
 }
 
 test "a cat that's locked out all day goes hungry, and learns nothing about its meals" {
@@ -111,8 +114,24 @@ test "a cat that's locked out all day goes hungry, and learns nothing about its 
   expect street.move_meal(:admiral, :breakfast, 9)
   street.run_until(2, 1)
   expect street.round(:admiral) == Round.first(:admiral)
+  expect street.news_of(:admiral) == [
+    "02:52 Admiral has been shut out for an hour.",
+    "11:52 Admiral has been shut out for an hour.",
+    "18:00 Admiral never got in for breakfast.",
+    "21:52 Admiral has been shut out for an hour.",
+    "23:59 Admiral never got in for supper.",
+  ]
+}
+
+test "a cat that gets in just as its wait reaches an hour wasn't shut out" {
+  (came_at, is_shut_out) = each((59, true), (60, false))
+  var street = street_of([:admiral])
+  for hour in 1..3 { street.toggle_flap(:admiral, hour) }
+  street.run_until(1, 1, 50)
+  street.activities[Int(Cat.admiral)].busy_until = 60 + came_at  // As a standoff would hold him up.
+  street.run_until(1, 5)
   expect street.news_of(:admiral)
-    == ["18:00 Admiral never got in for breakfast.", "23:59 Admiral never got in for supper."]
+    == if is_shut_out { ["02:59 Admiral has been shut out for an hour."] } else { [] }
 }
 
 test "two cats in one garden have a standoff, and the loser runs home and then tries again" {
@@ -337,8 +356,10 @@ fn Street.troubles(edit self, days: Size) -> List<Int> {
 
 test "left alone, the cats settle most of their quarrels but never all of them" {
   var street = Street.new()
-  troubles = street.troubles(40)
-  expect troubles[2..].all(count => 0 < count and count * 3 < troubles[0])
+  street.run_until(41, 0)
+  days = List.filled_by(40, index => peace.tally(street.diary, index + 1))
+  quarrels = days.map(day => day.standoffs + day.missed)
+  expect quarrels[2..].all(count => 0 < count and count * 3 < quarrels[0])
 }
 
 test "open flaps, staggered meals and two walkways bring a peace that lasts" {

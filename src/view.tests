@@ -258,7 +258,7 @@ test "a long entry can be read to its end after a thousand days" {
   for _ in 0..1000 { player.app.skip_to_tomorrow() }
   for page in ["c", "d"] {
     _ = player.press(page)
-    _ = player.press(up)  // In the diary, it begins just above the last screenful.
+    _ = player.press(up + up)  // In the diary, it begins just above the last screenful.
     words = player.listed().join(" ").words().list().join(" ")
     expect words.contains(
       "1000 10:14 Clem wants in. She smelled Duchess, who uses the sunny shed at 09:00."
@@ -269,8 +269,8 @@ test "a long entry can be read to its end after a thousand days" {
 test "the title bar charts each day's troubles, and says how they're going" {
   var player = Player.new()
   expect row(player.press("n"), "Out").contains("Troubles █ 25, too soon to say")
-  expect row(player.press("nn"), "Out").contains("Troubles █▄▂ 6, settling")
-  expect row(player.press("nnnn"), "Out").contains("6, not settling")
+  expect row(player.press("nn"), "Out").contains("Troubles █▄▃ 8, settling")
+  expect row(player.press("nnnn"), "Out").contains("8, not settling")
 
   shut_in = up + ("f" + right).repeat(24)
   expect row(player.press(shut_in.repeat(3) + "n"), "Out").contains("getting worse")
