@@ -839,3 +839,14 @@ test "any cat's long wait to get in is one trouble, and a short wait is none" {
   expect player.shut_outs(day: 9) == ["9 02:52 Admiral has been shut out for an hour."]
   expect player.read_diary().any(line => line.starts_with("9 11:52 Clem wants in."))
 }
+
+test "a night prowl that's scared off its first hour doesn't get stuck between the others" {
+  var player = Player.planning(skips: 0)
+  _ = player.press_at(:duchess, 0, ("f" + right).repeat(3))
+  for _ in 0..2 { _ = player.press_at(:eric, 0, "fnnn") }
+  expect player.read_diary()
+    .has("7 00:00 Duchess moves the night prowl to 00:00 after smelling Eric.")
+  player.set_winning_street()
+  expect player.press("n".repeat(6)).contains("Peace has settled on the street, after 12 days.")
+  expect player.press("r").contains("No snags.")
+}
