@@ -50,6 +50,7 @@ pub type Mind {
   pub readonly today: List<Experience> = [],
   recent_days: Deque<List<Encounter>> = Deque(),
 }
+  claim @round.start(:night) is 0 | 2
   claim every method { is_explained(old @round, @round, old @today) }
   claim every method { invents_no_past(old self, self) }
 

@@ -362,16 +362,42 @@ test "left alone, the cats settle most of their quarrels but never all of them" 
   expect quarrels[2..].all(count => 0 < count and count * 3 < quarrels[0])
 }
 
-test "open flaps, staggered meals and two walkways bring a peace that lasts" {
-  var street = street_of(Cat.all)
-  street.toggle_walkway(:pond)
-  street.toggle_walkway(:mint)
+fn Street.set_to_win(edit self) {
+  @toggle_walkway(:pond)
+  @toggle_walkway(:mint)
   for index, (breakfast, supper) in [(9, 18), (9, 15), (7, 19), (5, 18), (9, 15), (7, 16)] {
     cat = Cat.all[index]
-    expect street.move_meal(cat, :breakfast, breakfast) and street.move_meal(cat, :supper, supper)
+    expect @move_meal(cat, :breakfast, breakfast) and @move_meal(cat, :supper, supper)
+    for hour in 0..24 {
+      if @is_locked(cat, hour) { @toggle_flap(cat, hour) }
+    }
+  }
+}
+
+test "open flaps, staggered meals and two walkways bring a peace that lasts" {
+  var street = Street.new()
+  street.set_to_win()
+  expect street.troubles(40)[5..].all(count => count == 0)
+}
+
+// No meal moves a night prowl, so the cats have to be able to sort those out by themselves.
+fn check_peace_after_odd_nights(seed: u64) {
+  var rng = random.new(seed), street = street_of(Cat.all)
+  for _ in 0..3 {
+    for _ in 0..8 { street.toggle_flap(Cat.all[rng.below(6)], rng.below(4)) }
+    _ = street.troubles(1 + rng.below(3))
   }
 
-  expect street.troubles(40)[5..].all(count => count == 0)
+  street.set_to_win()
+  expect street.troubles(20).last_items(3) == [0, 0, 0]
+}
+
+test "the same street brings peace, whatever the flaps have taught the cats at night" (seed: u64) {
+  check_peace_after_odd_nights(seed)
+}
+
+test "it does after nights that would drive a cat to prowl at 01:00" {
+  check_peace_after_odd_nights(15237804201359441376)
 }
 
 test "shutting every cat in isn't peace" {
