@@ -21,12 +21,13 @@ None.
 15. Once every change is undone, all flaps, mealtimes and walkways are as the game began.
 16. If a meal doesn't count as still to be learned, and the player changes nothing, the cat expects it at the same hour tomorrow.
 17. A day on which a cat's wait to get in reaches an hour never counts towards peace.
+18. Every night prowl begins at 00:00 or 02:00.
 
 ## Other rules that a player would notice
 - The street is the same in every game, and nothing in it is random. Clem's and Duchess's flaps start locked from 22:00 to 06:00.
 - The player sets the flaps and meals of all six houses.
 - The game has no end, and isn't saved. Peace is announced and the days go on, and `q` quits without asking.
-- A cat has three outings of two hours, each to a garden of its own choosing that never changes. They begin at midnight, and an hour after each meal. It can put one off by up to two hours.
+- A cat has three outings of two hours, each to a garden of its own choosing that never changes. They begin at midnight, and an hour after each meal. It can put the night prowl off by two hours, and each of the others by one or two.
 - Rounds change at midnight. One lost standoff, or about two days of frights from a scent, makes a cat look for a calmer hour. Winning never does by itself, but one fright is enough in an hour that the cat has had to fight for, or has lately smelled others in on two days.
 - A fright counts against the hour in which the mark was left. So frights from a mark that's older than the outing don't move it, and are never given as the cause.
 - Neither a locked flap nor a missed outing changes a round by itself. So a cat can ask at its flap, or miss the same outing, every day until the player mends that.

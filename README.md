@@ -60,6 +60,7 @@ These hold for every minute that passes, and for every change that the player ma
 The cats:
 - **No cat passes a locked flap,** in or out. A cat goes in and out only by its own garden, and outdoors it steps no further than next door.
 - **A cat changes its round only at midnight, because of what happened to it that day.** It learns a mealtime only by eating a meal that was served at that hour. An outing moves only to the hour after a new mealtime, or because the cat lost a standoff on it, or turned back from a scent that was left during it. Winning alone never moves it.
+- **Every round has its night prowl at 00:00 or 02:00.**
 - **A cat remembers only what happened to it:** meeting a cat in the same garden, smelling a mark in the garden that it's in, or eating indoors from its own bowl.
 - **A cat leaves its mark in every garden that it's in, and nowhere else.** A mark lasts four hours.
 - **No scent scares a cat that's going home,** whether it's time to leave or it's still running from its last scare.
@@ -106,6 +107,7 @@ src/audit.tests plays at random while an onlooker notes where each cat is, and k
 Other tests cover:
 - That cats do turn back and move their outings, and which hour they choose. One that loses a standoff on the same outing four days running has moved it, unless it's beaten at the other hours too.
 - That some cat does use each walkway that can be put up.
+- That one arrangement brings peace whatever the flaps have taught the cats at night.
 - That each day's tally has all of its troubles.
 - That peace can be won from the keyboard, and doesn't come from doing nothing or from shutting the cats in or out.
 - That a day has no trouble if it begins with every cat indoors and no snags, and nothing is changed. That's tried on random rounds, and in games that are played by the list.

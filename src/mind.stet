@@ -2,7 +2,7 @@
 // has to go on is what it's been given by `notice`.
 import ./cast { Cat, Garden, Meal, Outing }
 import ./clock { Hour, Minute, hour_of }
-import ./round { Delay, Round, outing_hours }
+import ./round { Delay, Round, delays_for, outing_hours }
 
 // A meal that's put in the bowl. A cat that finds it later can tell how long it has stood.
 pub data Serving { meal: Meal, hour: Hour }
@@ -200,13 +200,12 @@ fn Mind.worst_upset(self, outing: Outing) -> Encounter? {
 fn Mind.calmest_delay(self, outing: Outing) -> Delay {
   (current, start) = (@round.delays[Int(outing)], @round.start(outing))
   if @daily_trouble(outing, start, hours: outing_hours).sum() < patience { return current }
-  delays: [Delay; 3] = [0, 1, 2]
-  calmest = delays.min_by(delay => {
+  calmest = delays_for(outing).min_by(delay => {
     (worst, hours) = @worst_trouble(outing, start - current + delay)
     (worst, hours, (delay - current).abs())
   })
 
-  calmest else panic("there are three delays")
+  calmest else panic("every outing has delays")
 }
 
 // The worst trouble that the cat remembers in the hours of an outing that began at `start`, and how

@@ -29,6 +29,19 @@ test "a cat that loses a standoff moves that outing clear of the hour, and no ot
   expect mind.round == Round { ..Round.first(:clem), delays: [0, 1, 0] }
 }
 
+test "a night prowl that's lost in either of its hours moves to the other start, and back again" {
+  var mind = Mind.new(:clem)
+  hour = each(0, 1)
+  lost = with_eric(:meeting, hour, backed_off: true, garden: :birds)
+  mind.notice(:encounter(lost))
+  expect mind.sleep_on_it() == [:outing(:night, 2, lost)]
+
+  for _ in 0..days_vivid { expect mind.sleep_on_it().is_empty() }
+  lost_again = with_eric(:meeting, 2 + hour, backed_off: true, garden: :birds)
+  mind.notice(:encounter(lost_again))
+  expect mind.sleep_on_it() == [:outing(:night, 0, lost_again)]
+}
+
 test "a fright from a scent takes two days to move a cat" {
   var mind = Mind.new(:clem)
   for day in 1..=2 {

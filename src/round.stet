@@ -7,6 +7,12 @@ pub const outing_hours = 2
 // How many hours a cat has put an outing off by.
 pub type Delay = Int where 0 <= it <= 2
 
+// The delays that a cat chooses from. A night prowl at 01:00 would overlap every other, and a cat
+// that won there would never move, since no meal moves that outing.
+pub fn delays_for(outing: Outing) -> List<Delay> {
+  if outing == :night { [0, 2] } else { [0, 1, 2] }
+}
+
 // The night prowl's delay counts from midnight. The others count from the hour after a meal, so
 // those outings move when the meal does.
 pub data Round { mealtimes: [Hour; 2], delays: [Delay; 3] }

@@ -407,14 +407,14 @@ test "shutting every cat in isn't peace" {
 
 // Draws an hour for each cat's outing, until no two need one garden at once.
 fn Street.draw_starts(self, outing: Outing, edit rng: random.Rng) -> List<Int> {
-  (first, last) = if outing.follows is some(meal) {
-    (meal.earliest + 1, meal.latest + 3)
+  choices: List<Int> = if outing.follows is some(meal) {
+    List.filled_by(meal.latest - meal.earliest + 3, index => meal.earliest + 1 + index)
   } else {
-    (0, 2)
+    [0, 2]
   }
 
   loop {
-    starts = List.filled_by(6, _ => first + rng.below(last - first + 1))
+    starts = List.filled_by(6, _ => choices[rng.below(choices.size)])
     trips = Cat.all.map(cat => Trip { cat, outing, start: starts[Int(cat)], is_to_learn: false })
     is_clear = Garden.all.all(garden => {
       hours = trips.filter(trip => trip.needs(garden, self)).map(trip => trip.start).sorted()
