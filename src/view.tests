@@ -850,3 +850,14 @@ test "a night prowl that's scared off its first hour doesn't get stuck between t
   expect player.press("n".repeat(6)).contains("Peace has settled on the street, after 12 days.")
   expect player.press("r").contains("No snags.")
 }
+
+test "your cat's demands keep their top row at midnight, until it's too old to be listed" {
+  var player = Player.planning(skips: 12)
+  _ = player.press("c" + page_up + page_up)
+  for _ in 0..=3 {
+    expect player.listed()[0].starts_with("9 22:52")
+    _ = player.press("n")
+  }
+
+  expect player.listed()[0].starts_with("10 01:52")
+}
