@@ -19,7 +19,8 @@ fn played(seed: u64) -> App {
 
 fn text_of(app: App, entry: Entry) -> Text {
   text = "{day_of(entry.at)} {time_text(entry.at)} {entry.event.words()}"
-  if entry.event is :asked(it) { "{text} {demand.explain(it, app.timetable)}" } else { text }
+  :asked(it) = entry.event else return text
+  if app.timetable.covers(entry.at) { "{text} {demand.explain(it, app.timetable)}" } else { text }
 }
 
 // The rows that aren't blank, without the scroll bar.
@@ -78,3 +79,45 @@ test "the street shows the newest entries whole, and as many as fit" (seed: u64,
 
 expect style_of(Entry { at: 0, event: :shut_out(:fig) })
   == style_of(Entry { at: 0, event: :went_hungry(:fig, :supper) })
+
+fn rows_after(keys: Str, edit session: ui.Session, app: App, page: Page) -> List<Text> {
+  session.send_keys(keys)
+  rows_shown(edit session, app, page)
+}
+
+// The entries that a page lists, from the one that has the top row on.
+fn listed_from_top(rows: [Text], app: App, page: Page) -> List<Entry> {
+  entries = app.street.diary.filter(entry => page == :diary or entry.event is :asked(_))
+  first_whole = rows.first_where(row => not row.starts_with(" ")) else panic("no entry begins")
+  at = entries.find_where(entry => text_of(app, entry).starts_with(first_whole))
+    else panic("that's no entry")
+  copy entries[if rows[0] == first_whole { at } else { at - 1 }..]
+}
+
+test "as time passes, a list keeps its top row, or follows the newest if it's at its end" (
+  seed: u64,
+  columns: Columns,
+) {
+  (up, down, page_up, home, end) = ("\x1b[A", "\x1b[B", "\x1b[5~", "\x1b[H", "\x1b[F")
+  page = each(Page.demands, Page.diary)
+  var rng = random.new(seed), app = played(seed), session = ui.Session.new((columns, 8))
+  for _ in 0..6 { app.skip_to_tomorrow() }
+  _ = rows_shown(edit session, app, page)
+  for _ in 0..12 {
+    last_rows = rows_after(end, edit session, app, page)
+    keys = ["", up, up + up, page_up.repeat(rng.below(9)), home + down.repeat(rng.below(20))]
+    before = rows_after(keys[rng.below(keys.size)], edit session, app, page)
+    listed = listed_from_top(before, app, page)
+    texts = listed.map(entry => text_of(app, entry))
+
+    for _ in 0..=rng.below(2000) { app.beat() }
+    after = rows_shown(edit session, app, page)
+    if before == last_rows {
+      expect after == rows_after(end, edit session, app, page)
+    } else if page == :demands and day_of(listed[0].at) < day_of(app.street.now) - 7 {
+      expect after == rows_after(home, edit session, app, page)
+    } else if listed.map(entry => text_of(app, entry)) == texts {
+      expect after == before  // Unless an explanation has changed, which may take other rows.
+    }
+  }
+}
