@@ -47,6 +47,7 @@ None.
 - Cats on a walkway don't meet, mark or sniff. One can't be taken down under a cat, by `w` or by `u`.
 - A walkway is refused at a garden that no cat crosses between its home and one of its outings' gardens. That's the sunny shed, and the ends of the row, which have a refusal of their own. Both are given even when there's no timber left.
 - Every diary entry can be read whole at 80 columns, on any day. One that's too long for a row goes on under its own words, and the street page leaves out an older entry rather than show a part of it.
+- The diary and Clem's demands keep their top row while they're scrolled up, and follow the newest entry while they're at their end. Once the top demand is too old to be listed, the oldest one is at the top.
 - The rounds page shows no rounds or snags until day 1 is over. Its keys work all the same, and are answered.
 - It shows each meal at the hour that's set, and each outing where the cat's round has it now. But while a meal is still to be learned, the outing after it is shown an hour after the meal as set, and marked so. Snags are worked out from the outings as shown.
 - A meal is still to be learned while it's set for another hour than the cat expects. So is one that today was served, or is about to be, at another hour than is set, unless that food has been missed.

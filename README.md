@@ -117,6 +117,7 @@ Other tests cover:
 - That the same keys give the same street and the same answers on the rounds page as on the street page.
 - The explanations of Clem's demands, even after midnight, and their loss after a week.
 - That every entry can be read whole, on all three pages that show them.
+- That the diary and Clem's demands keep their place as time passes.
 - The diary's wording, the keys and the screens, and that the answer to a key is true for as long as it's shown. The timetable and the picture are read back and compared with the records, and each missed outing of the last 24 hours has to have a `!` in its slot, and its cat's name on the line below.
 
 To search longer games, run `stet test src/audit.tests --for 5m`. Indexes and arithmetic that the compiler couldn't show to be safe are checked at run time.

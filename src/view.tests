@@ -861,3 +861,11 @@ test "your cat's demands keep their top row at midnight, until it's too old to b
 
   expect player.listed()[0].starts_with("10 01:52")
 }
+
+test "your cat's demands keep their top row through quick keys, running time and a resize" {
+  var player = Player.planning(skips: 12)
+  _ = player.press("c" + page_up + page_up + "nn ++")
+  expect player.wait(130).contains("Day 16") and player.listed()[0].starts_with("9 22:52")
+  player.session.resize((120, 30))
+  expect player.listed()[0].starts_with("9 22:52")
+}
