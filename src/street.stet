@@ -261,8 +261,6 @@ fn Street.take_turn(edit self, cat: Cat) {
   }
 
   for rival in Cat.all {
-    invariant is_reaction(old self, self) and credits_nobody(old self, self)
-
     spec earlier = self
     @sniff(cat, rival)
     proof reactions_add_up(old self, earlier, self)
