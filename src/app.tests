@@ -1,5 +1,6 @@
 import random
 import ./cast { Outing }
+import ./testing/time { pass, run_until }
 
 // Counts a day's troubles by reading the whole diary, as a player would.
 fn troubles_on(app: App, day: Int) -> Int {
@@ -22,7 +23,7 @@ test "each finished day is tallied once, with all of its troubles" (seed: u64) {
       else => app.toggle_flap()
     }
 
-    for _ in 0..rng.below(20) { app.beat() }
+    pass(edit app, minutes: rng.below(20) * app.speed.minutes)
   }
 
   expect app.tallies.map(day => day.troubles())
@@ -62,9 +63,9 @@ test "peace isn't still announced after a day of trouble" {
 
 test "a flap that has since locked for the night isn't said to be open" {
   var app = App.new()
-  while app.street.now < 21 * 60 { app.beat() }
+  run_until(edit app, day: 1, hour: 21)
   app.answer_cat()
-  while app.street.now < 22 * 60 { app.beat() }
+  run_until(edit app, day: 1, hour: 22)
   expect app.street.is_locked(:clem, 22) and not app.says("flap is already open.")
 }
 
@@ -195,7 +196,7 @@ test "each undo puts the street as it was before a change, back to the start" (s
       1 | 2 => app.move_meal()
       3 | 4 => app.toggle_walkway()
       5 => app.answer_cat()
-      6 | 7 => for _ in 0..rng.below(300) { app.beat() }
+      6 | 7 => pass(edit app, minutes: rng.below(300))
       else => {
         app.check_undo(edit earlier)
         continue
@@ -227,7 +228,7 @@ test "undoing a meal's move puts its outing back, unless it's too late" (seed: u
     round = app.street.round(cat)
     var shown = trips(app.street, cat)
     app.move_meal()
-    for _ in 0..rng.below(1440) { app.beat() }
+    pass(edit app, minutes: rng.below(1440))
     if rng.below(3) == 0 { continue }
     app.undo()
     if serving_hour_left_alone(app.street, cat, meal) != app.hour {
@@ -257,7 +258,7 @@ test "a cat learns no mealtime but the one that the answer to m or u gave" (
 
   flaps = app.changes.size
   for _ in 0..15 {
-    for _ in 0..rng.below(400) { app.beat() }
+    pass(edit app, minutes: rng.below(400))
     app.go_to(cat, meal.earliest + rng.below(5))
     if app.changes.size == flaps or rng.below(2) == 0 { app.move_meal() } else { app.undo() }
 

@@ -1,6 +1,7 @@
 // Reads the drawn timetable back, and compares it with the record that the audit checks.
 import random
 import ./timetable { Slot }
+import ./testing/time { pass }
 
 // A row's cells, each with one character.
 fn cells_of(row: [Run]) -> List<Run> {
@@ -98,7 +99,7 @@ fn check_meddling(seed: u64) -> List<Text> {
     }
 
     app.skip_to_tomorrow()
-    for _ in 0..rng.below(1440) { app.beat() }
+    pass(edit app, minutes: rng.below(1440))
     check_cursor_words(edit app)
     texts.append(check_drawing(app))
   }

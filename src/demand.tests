@@ -1,9 +1,10 @@
 import ./app { App }
 import ./mind { Encounter }
+import ./testing/time { run_until, skip_days }
 
 fn after_days(days: Size) -> App {
   var app = App.new()
-  for _ in 0..days { app.skip_to_tomorrow() }
+  skip_days(edit app, days)
   app
 }
 
@@ -18,7 +19,7 @@ fn explained(app: App, day: Size) -> List<Text> {
 
 test "on the first day, your cat goes out and in again for no reason that you can see" {
   var app = App.new()
-  while clock.hour_of(app.street.now) < 9 { app.beat() }
+  run_until(edit app, day: 1, hour: 9)
   expect explained(app, day: 1) == [
     "00:06 Clem wants out. Who knows why?",
     "08:06 Clem wants out. Who knows why?",

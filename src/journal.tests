@@ -2,6 +2,7 @@
 // since each further digit of the day takes a column from the words.
 import random
 import ./app { Page }
+import ./testing/time { pass, skip_days }
 
 type Columns = Int where 50 <= it <= 80
 
@@ -13,7 +14,7 @@ fn played(seed: u64) -> App {
     if rng.below(2) == 0 { app.move_meal() } else { app.toggle_flap() }
   }
 
-  for _ in 0..600 + rng.below(3600) { app.beat() }
+  pass(edit app, minutes: 600 + rng.below(3600))
   app
 }
 
@@ -65,7 +66,7 @@ test "the street shows the newest entries whole, and as many as fit" (seed: u64,
   height = each(3, 6)
   var app = played(seed), session = ui.Session.new((columns, height))
   for _ in 0..40 {
-    for _ in 0..30 { app.beat() }
+    pass(edit app, minutes: 30)
     rows = rows_shown(edit session, app, :street)
     count = rows.count(row => not row.starts_with(" "))
     check_rows(rows, app, app.street.diary.last_items(count), columns)
@@ -101,7 +102,7 @@ test "as time passes, a list keeps its top row, or follows the newest if it's at
   (up, down, page_up, home, end) = ("\x1b[A", "\x1b[B", "\x1b[5~", "\x1b[H", "\x1b[F")
   page = each(Page.demands, Page.diary)
   var rng = random.new(seed), app = played(seed), session = ui.Session.new((columns, 8))
-  for _ in 0..6 { app.skip_to_tomorrow() }
+  skip_days(edit app, 6)
   _ = rows_shown(edit session, app, page)
   for _ in 0..12 {
     last_rows = rows_after(end, edit session, app, page)
@@ -110,7 +111,7 @@ test "as time passes, a list keeps its top row, or follows the newest if it's at
     listed = listed_from_top(before, app, page)
     texts = listed.map(entry => text_of(app, entry))
 
-    for _ in 0..=rng.below(2000) { app.beat() }
+    pass(edit app, minutes: 1 + rng.below(2000))
     after = rows_shown(edit session, app, page)
     if before == last_rows {
       expect after == rows_after(end, edit session, app, page)

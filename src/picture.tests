@@ -1,4 +1,5 @@
 import ./clock
+import ./testing/time { pass }
 
 // The part of a row of the picture that's inside a garden's fences.
 fn plot(lines: [Text], row: Int, garden: Garden) -> Text {
@@ -11,7 +12,7 @@ test "cats, flaps and food are drawn where they are, all day" {
   street.toggle_walkway(:pond)
   for hour in 1..12 { street.toggle_flap(:fig, hour) }  // She's locked out at breakfast.
   for _ in 0..clock.minutes_per_day / 5 {
-    for _ in 0..5 { street.tick() }
+    pass(edit street, minutes: 5)
     var frame = Frame.new((80, height))
     draw(edit frame, street, selected: :clem)
     lines = frame.text().lines().map(line => line.pad_end(80))

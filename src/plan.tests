@@ -1,12 +1,9 @@
 import random
-
-fn Street.pass(edit self, minutes: Size) {
-  for _ in 0..minutes { @tick() }
-}
+import ./testing/time { run_until }
 
 fn on_day_4() -> Street {
   var street = Street.new()
-  street.pass(3 * 1440)
+  run_until(edit street, day: 4, hour: 0)
   street
 }
 
@@ -23,16 +20,16 @@ test "the outing after a moved meal is shown an hour after it, until it's moved 
     and not trip(street, :eric, :evening).is_to_learn
   expect street.move_meal(:eric, :breakfast, 7) and patrol(street) == (10, false)
   expect street.move_meal(:eric, :breakfast, 9) and patrol(street) == (10, true)
-  street.pass(1440)
+  run_until(edit street, day: 5, hour: 0)
   expect patrol(street) == (10, false)
 }
 
 test "a meal that's moved, eaten and moved back is one to learn, that day and the next" {
   var street = on_day_4()
   expect street.move_meal(:eric, :breakfast, 5)
-  street.pass(6 * 60)
+  run_until(edit street, day: 4, hour: 6)
   expect street.move_meal(:eric, :breakfast, 7) and patrol(street) == (8, true)
-  street.pass(18 * 60)
+  run_until(edit street, day: 5, hour: 0)
   expect patrol(street) == (8, true)
 }
 

@@ -1,5 +1,6 @@
 import random
 import ./peace
+import ./testing/time { pass }
 
 // `at` is 0 for breakfast, and 1 for supper.
 fn model_is_to_learn(street: Street, cat: Cat, at: Int) -> Bool {
@@ -83,7 +84,7 @@ test "the list is what the rules give, whatever the player does" (seed: u64) {
     }
 
     street.toggle_walkway(Garden.all[rng.below(6)]) catch _ {}  // A refusal is a move too.
-    for _ in 0..rng.below(1440) { street.tick() }
+    pass(edit street, minutes: rng.below(1440))
 
     (snags, lines) = (all(street), model_lines(street))
     expect snags.map(snag => snag.words()) == lines
@@ -141,7 +142,7 @@ fn check_promise(seed: u64) -> Size {
   for day in 1..=14 {
     mend(edit street, edit rng)
     is_clear = all(street).is_empty() and street.places.all(place => place is :indoors)
-    for _ in 0..1440 { street.tick() }
+    pass(edit street, minutes: 1440)
     if is_clear {
       expect peace.tally(street.diary, day).troubles() == 0
       clear_days += 1

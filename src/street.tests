@@ -2,11 +2,7 @@ import random
 import ./peace
 import ./plan { Trip }
 import ./snag
-
-// Lets time pass until it's this time on this day.
-fn Street.run_until(edit self, day: Size, hour: Hour, minute: Size = 0) {
-  while @now < (day - 1) * clock.minutes_per_day + hour * 60 + minute { @tick() }
-}
+import ./testing/time { run_until }
 
 // A street in which only these cats can get out, at any hour.
 fn street_of(cats: [Cat]) -> Street {
@@ -34,7 +30,7 @@ fn Street.trail(edit self, cat: Cat, until: Hour) -> List<Place> {
 
 test "a cat walks to its haunt through the gardens between, and is home when the outing ends" {
   var street = street_of([:admiral])
-  street.run_until(1, 19)
+  run_until(edit street, day: 1, hour: 19)
   expect street.trail(:admiral, until: 21) == [
     :indoors,
     :garden(:heap),
@@ -49,7 +45,7 @@ test "a cat walks to its haunt through the gardens between, and is home when the
 test "a cat that's locked in waits at the flap, and goes when it opens" {
   var street = street_of([:admiral])
   street.toggle_flap(:admiral, 9)
-  street.run_until(1, 9, 59)
+  run_until(edit street, day: 1, hour: 9, minute: 59)
   expect street.place(:admiral) == :indoors and street.activities[0].at_flap_since is not none
   street.tick()
   expect street.place(:admiral) == :garden(:heap)
@@ -58,7 +54,7 @@ test "a cat that's locked in waits at the flap, and goes when it opens" {
 test "a cat that's locked out waits in its own garden" {
   var street = street_of([:admiral])
   for hour in 10..12 { street.toggle_flap(:admiral, hour) }
-  street.run_until(1, 11, 59)
+  run_until(edit street, day: 1, hour: 11, minute: 59)
   expect street.place(:admiral) == :garden(:heap) and street.activities[0].at_flap_since is not none
   street.tick()
   expect street.place(:admiral) == :indoors
@@ -75,7 +71,7 @@ fn Street.news_of(self, cat: Cat) -> List<Text> {
 test "a cat finds out that a meal has moved by eating it, and changes its round that night" {
   var street = street_of([:admiral])
   expect street.move_meal(:admiral, :breakfast, 9)
-  street.run_until(1, 23, 59)
+  run_until(edit street, day: 1, hour: 23, minute: 59)
   expect street.round(:admiral) == Round.first(:admiral)
   street.tick()
   expect street.round(:admiral).start(:morning) == 10
@@ -84,11 +80,11 @@ test "a cat finds out that a meal has moved by eating it, and changes its round 
 
 test "a meal that's moved to an hour already past is served at once, and that's the hour learned" {
   var street = street_of([:admiral])
-  street.run_until(1, 6)
+  run_until(edit street, day: 1, hour: 6)
   expect street.move_meal(:admiral, :breakfast, 5)
-  street.run_until(2, 0)
+  run_until(edit street, day: 2, hour: 0)
   expect street.round(:admiral).mealtime(:breakfast) == 6
-  street.run_until(3, 0)
+  run_until(edit street, day: 3, hour: 0)
   expect street.news_of(:admiral) == [
     "00:00 Admiral now expects breakfast at 06:00.",
     "00:00 Admiral now expects breakfast at 05:00.",
@@ -99,9 +95,9 @@ test "a cat that comes in late learns when its meal was served, even if it has b
   var street = street_of([:admiral])
   for hour in 1..9 { street.toggle_flap(:admiral, hour) }
   expect street.move_meal(:admiral, :breakfast, 6)
-  street.run_until(1, 7)
+  run_until(edit street, day: 1, hour: 7)
   expect street.move_meal(:admiral, :breakfast, 10)
-  street.run_until(2, 0)
+  run_until(edit street, day: 2, hour: 0)
   expect street.news_of(:admiral) == [
     "02:52 Admiral has been shut out for an hour.",
     "00:00 Admiral now expects breakfast at 06:00.",
@@ -112,7 +108,7 @@ test "a cat that's locked out all day goes hungry, and learns nothing about its 
   var street = street_of([:admiral])
   for hour in 1..24 { street.toggle_flap(:admiral, hour) }
   expect street.move_meal(:admiral, :breakfast, 9)
-  street.run_until(2, 1)
+  run_until(edit street, day: 2, hour: 1)
   expect street.round(:admiral) == Round.first(:admiral)
   expect street.news_of(:admiral) == [
     "02:52 Admiral has been shut out for an hour.",
@@ -127,16 +123,16 @@ test "a cat that gets in just as its wait reaches an hour wasn't shut out" {
   (came_at, is_shut_out) = each((59, true), (60, false))
   var street = street_of([:admiral])
   for hour in 1..3 { street.toggle_flap(:admiral, hour) }
-  street.run_until(1, 1, 50)
+  run_until(edit street, day: 1, hour: 1, minute: 50)
   street.activities[Int(Cat.admiral)].busy_until = 60 + came_at  // As a standoff would hold him up.
-  street.run_until(1, 5)
+  run_until(edit street, day: 1, hour: 5)
   expect street.news_of(:admiral)
     == if is_shut_out { ["02:59 Admiral has been shut out for an hour."] } else { [] }
 }
 
 test "two cats in one garden have a standoff, and the loser runs home and then tries again" {
   var street = street_of([:admiral, :biscuit])
-  street.run_until(1, 0, 20)
+  run_until(edit street, day: 1, hour: 0, minute: 20)
   expect street.news_of(:biscuit)
     == ["00:17 Standoff by the compost heap: Admiral sees off Biscuit."]
   expect street.is_scared(:biscuit) and not street.is_scared(:admiral)
@@ -149,9 +145,9 @@ test "a cat turns back from a bolder cat's fresh mark, but not from one that has
   (supper, turns_back) = each((17, true), (18, false))
   var street = street_of([:admiral, :clem])
   expect street.move_meal(:admiral, :supper, 15) and street.move_meal(:clem, :supper, supper)
-  street.run_until(2, 15)
+  run_until(edit street, day: 2, hour: 15)
   street.diary.clear()
-  street.run_until(2, 23)
+  run_until(edit street, day: 2, hour: 23)
   fright = "18:09 Clem smells Admiral by the sunny shed, and turns back."
   expect street.news_of(:clem) == if turns_back { [fright] } else { [] }
   expect street.minds[Int(Cat.clem)].today.any(experience => {
@@ -162,7 +158,7 @@ test "a cat turns back from a bolder cat's fresh mark, but not from one that has
 test "Clem turns back from a mark that's under 45 minutes old" {
   (age, turns_back) = each((44, true), (45, false))
   var street = street_of([:clem])
-  street.run_until(1, 8, 13)  // She's about to reach the pond.
+  run_until(edit street, day: 1, hour: 8, minute: 13)  // She's about to reach the pond.
   street.marks.leave(:pond, :eric, street.now + 1 - age)
   street.tick()
   expect street.place(:clem) == :garden(:pond) and street.is_scared(:clem) == turns_back
@@ -171,11 +167,11 @@ test "Clem turns back from a mark that's under 45 minutes old" {
 test "two cats that want one garden learn to use it at different hours" {
   var street = street_of([:admiral, :biscuit])
   expect street.move_meal(:biscuit, :supper, 18)  // Now all of their outings clash.
-  street.run_until(2, 0)
+  run_until(edit street, day: 2, hour: 0)
   expect street.diary.any(entry => entry.event is :standoff(_, _, :heap))
-  street.run_until(10, 0)
+  run_until(edit street, day: 10, hour: 0)
   street.diary.clear()
-  street.run_until(20, 0)
+  run_until(edit street, day: 20, hour: 0)
   expect street.diary.all(entry => entry.event is not :standoff(_, _, _))
 }
 
@@ -184,9 +180,9 @@ test "a cat that's beaten in both hours of its middle choice doesn't stay there 
   var street = Street.new(), beaten_at = List<Int>()
   expect street.move_meal(neighbour, :supper, supper)
   for day in 11..=20 {
-    street.run_until(day, 15)
+    run_until(edit street, day, hour: 15)
     street.diary.clear()
-    street.run_until(day, 23, 59)
+    run_until(edit street, day, hour: 23, minute: 59)
     if street.diary.any(entry => entry.event is :standoff(_, loser, _) and loser == cat) {
       beaten_at.push(street.round(cat).start(:evening))
     }
@@ -198,15 +194,15 @@ test "a cat that's beaten in both hours of its middle choice doesn't stay there 
 test "a walkway takes a cat past a garden that it's crossing, but not past its haunt" {
   var street = street_of([:admiral, :biscuit])
   street.toggle_walkway(:birds)
-  street.run_until(1, 9)
+  run_until(edit street, day: 1, hour: 9)
   expect street.trail(:admiral, until: 11)
     == [:indoors, :garden(:heap), :garden(:birds), :garden(:heap), :indoors]
 
   // Biscuit has an early stroll, and is then locked out in the garden that Admiral has to cross.
   expect street.move_meal(:biscuit, :supper, 15)
-  street.run_until(2, 17)
+  run_until(edit street, day: 2, hour: 17)
   for hour in 17..22 { street.toggle_flap(:biscuit, hour) }
-  street.run_until(2, 19)
+  run_until(edit street, day: 2, hour: 19)
   expect street.place(:biscuit) == :garden(:birds)
   street.diary.clear()
   expect street.trail(:admiral, until: 21) == [
@@ -248,7 +244,7 @@ test "there's timber for two walkways, which can be moved when no cat is on them
   street.toggle_walkway(:birds)
   street.toggle_walkway(:pond)
   expect street.toggle_walkway(:mint) fails :no_timber
-  street.run_until(1, 19, 10)
+  run_until(edit street, day: 1, hour: 19, minute: 10)
   expect street.toggle_walkway(:birds) fails :cat_on_it
   street.toggle_walkway(:pond)
   street.toggle_walkway(:mint)
@@ -258,7 +254,7 @@ test "there's timber for two walkways, which can be moved when no cat is on them
 test "a cat misses an outing if it's locked in for all of it, but not for half" {
   var street = street_of([:admiral])
   for hour in [9, 19, 20] { street.toggle_flap(:admiral, hour) }
-  street.run_until(2, 0)
+  run_until(edit street, day: 2, hour: 0)
   expect street.news_of(:admiral)
     == ["20:59 Admiral gets no time at the sunny shed on the evening stroll."]
 }
@@ -267,7 +263,7 @@ test "an outing needs 15 minutes, and they don't carry over to the next one" {
   (minutes, is_missed) = each((14, true), (15, false))
   var street = street_of([])
   street.activities[Int(Cat.admiral)].minutes_enjoyed = minutes
-  street.run_until(1, 12)
+  run_until(edit street, day: 1, hour: 12)
   night = "01:59 Admiral gets no time at the compost heap on the night prowl."
   morning = "10:59 Admiral gets no time at the bird table on the morning patrol."
   expect street.news_of(:admiral) == if is_missed { [night, morning] } else { [morning] }
@@ -305,10 +301,10 @@ test "Clem gets home from her stroll at midnight, and it's the stroll that she s
   for hour in [22, 23] { street.toggle_flap(:clem, hour) }
 
   // She's let out late, has a fright, tries again, and then has to see Fig off.
-  street.run_until(1, 22, 55)
+  run_until(edit street, day: 1, hour: 22, minute: 55)
   street.marks.leave(:mint, :eric, street.now - 25)
   street.toggle_flap(:clem, 22)
-  street.run_until(2, 0)
+  run_until(edit street, day: 2, hour: 0)
   expect street.news_of(:clem).has("23:42 Standoff by the catmint: Clem sees off Fig.")
   expect street.diary.last() == Entry { at: 1440, event: :asked(:come_home(:evening, 22)) }
 }
@@ -347,7 +343,7 @@ fn Street.troubles(edit self, days: Size) -> List<Int> {
   var troubles = List<Int>()
   for _ in 0..days {
     day = clock.day_of(@now + 1)
-    @run_until(day, 23, 59)
+    run_until(edit self, day, hour: 23, minute: 59)
     troubles.push(peace.tally(@diary, day).troubles())
   }
 
@@ -356,7 +352,7 @@ fn Street.troubles(edit self, days: Size) -> List<Int> {
 
 test "left alone, the cats settle most of their quarrels but never all of them" {
   var street = Street.new()
-  street.run_until(41, 0)
+  run_until(edit street, day: 41, hour: 0)
   days = List.filled_by(40, index => peace.tally(street.diary, index + 1))
   quarrels = days.map(day => day.standoffs + day.missed)
   expect quarrels[2..].all(count => 0 < count and count * 3 < quarrels[0])
@@ -467,7 +463,7 @@ test "a day that begins with no snags has no trouble, whatever the rounds are" (
   for day in 1..=3 {
     if not snag.all(street).is_empty() { break }
     expect street.places.all(place => place is :indoors)
-    street.run_until(day + 1, 0)
+    run_until(edit street, day: day + 1, hour: 0)
     expect peace.tally(street.diary, day).troubles() == 0
   }
 }

@@ -2,7 +2,7 @@
 import random
 import ./cast { Cat }
 import ./snag
-import ./clock
+import ./testing/time { run_until, skip_days }
 
 const up = "\x1b[A"
 const down = "\x1b[B"
@@ -255,7 +255,7 @@ test "a demand loses its explanation when its day drops off the timetable" {
 test "a long entry can be read to its end after a thousand days" {
   set_time_limit(120s)
   var player = Player.new()
-  for _ in 0..1000 { player.app.skip_to_tomorrow() }
+  skip_days(edit player.app, 1000)
   for page in ["c", "d"] {
     _ = player.press(page)
     _ = player.press(up + up)  // In the diary, it begins just above the last screenful.
@@ -399,7 +399,7 @@ test "r opens the rounds from any page, and r or Esc goes back to the street" {
 
 test "the rounds show only once day 1 is over, and time runs on their page" {
   var player = Player.new()
-  for _ in 0..1438 { player.app.beat() }
+  run_until(edit player.app, day: 1, hour: 23, minute: 58)
   _ = player.press("r")
   screen = player.wait(1)
   expect screen.contains("23:59") and screen.contains("Watch the street for a day first.")
@@ -525,7 +525,7 @@ test "a cat keeps its old round on the day that its meal is moved, and has learn
 
 test "a meal that's moved after it has been eaten takes a day longer to learn" {
   var player = Player.planning(skips: 3)
-  for _ in 0..12 * 60 { player.app.beat() }
+  run_until(edit player.app, day: 4, hour: 12)
   day_5 = player.press_at(:eric, 5, "mn")
   expect day_5.contains("Day 5  00:00") and day_5.contains("meals to learn 1.")
   expect row(day_5, "Eric").contains("><>shed??")
@@ -739,15 +739,10 @@ test "a cat that has learned a meal's move has to learn that it was undone" {
 test "a meal that's undone to an hour already past is served at once" {
   var player = Player.planning(skips: 3)
   _ = player.press_at(:eric, 10, "m")
-  for _ in 0..8 * 60 { player.app.beat() }
+  run_until(edit player.app, day: 4, hour: 8)
   expect player.undo() == "Undone. Eric's breakfast is now at 07:00, but at 08:00 on day 4."
   _ = player.press("n")
   expect player.read_diary().has("5 00:00 Eric now expects breakfast at 08:00.")
-}
-
-// Lets time pass until the clock next shows this time.
-fn Player.run_until(edit self, time: Str) {
-  while clock.time_text(@app.street.now) != time { @app.beat() }
 }
 
 test "an undo that comes after the moved meal was eaten says so, and leaves a snag" {
@@ -756,7 +751,7 @@ test "an undo that comes after the moved meal was eaten says so, and leaves a sn
   expect player.press("n".repeat(8)).contains("Peace has settled on the street, after 8 days.")
   _ = player.press("r")
   _ = player.press_at(:biscuit, 18, "m")
-  player.run_until("23:00")
+  run_until(edit player.app, day: 9, hour: 23)
   expect player.undo() == "Undone. Biscuit's supper is now at 15:00, but at 18:00 on day 9."
   screen = player.screen()
   expect screen.contains("Clashes 0, locked flaps 0, meals to learn 1.")
@@ -767,7 +762,7 @@ test "an undo that comes after the moved meal was eaten says so, and leaves a sn
 test "an undo that comes a minute before the moved meal leaves nothing to learn" {
   var player = Player.planning(skips: 3)
   _ = player.press_at(:eric, 5, "m")
-  player.run_until("04:59")
+  run_until(edit player.app, day: 4, hour: 4, minute: 59)
   expect player.undo() == "Undone. Eric's breakfast is now at 07:00."
   expect player.shows("Clashes 8, locked flaps 3, meals to learn 0.")
 }
@@ -775,7 +770,7 @@ test "an undo that comes a minute before the moved meal leaves nothing to learn"
 test "a cat learns the hour of a meal that it ate before the undo" {
   var player = Player.planning(skips: 3)
   _ = player.press_at(:eric, 5, "m")
-  player.run_until("06:00")
+  run_until(edit player.app, day: 4, hour: 6)
   expect player.undo() == "Undone. Eric's breakfast is now at 07:00, but at 05:00 on day 4."
   screen = player.screen()
   expect screen.contains("Clashes 7, locked flaps 3, meals to learn 1.")
@@ -787,7 +782,8 @@ test "a cat learns the hour of a meal that it ate before the undo" {
 test "an undo to an hour already past says when the meal is about to be served" {
   var player = Player.planning(skips: 3)
   _ = player.press_at(:eric, 10, "m")
-  player.run_until(each("08:59", "09:00", "09:58"))
+  (hour, minute) = each((8, 59), (9, 0), (9, 58))
+  run_until(edit player.app, day: 4, hour, minute)
   expect player.undo() == "Undone. Eric's breakfast is now at 07:00, but at 09:00 on day 4."
   expect player.shows("Clashes 7, locked flaps 3, meals to learn 1.")
   _ = player.press("n")
@@ -797,12 +793,12 @@ test "an undo to an hour already past says when the meal is about to be served" 
 test "a meal that was served at another hour is one to learn until the food is missed" {
   var player = Player.planning(skips: 3)
   _ = player.press_at(:clem, 5, "m" + (right + "f").repeat(13))
-  player.run_until("05:30")
+  run_until(edit player.app, day: 4, hour: 5, minute: 30)
   answer = "Clem's breakfast is now at 07:00, but at 05:00 on day 4."
   expect player.press_at(:clem, 7, "m").contains(answer)
-  player.run_until("17:59")
+  run_until(edit player.app, day: 4, hour: 17, minute: 59)
   expect player.shows("Clashes 8, locked flaps 4, meals to learn 1.")
-  player.run_until("18:00")
+  run_until(edit player.app, day: 4, hour: 18)
   expect player.shows("meals to learn 0.")
   expect player.read_diary().has("4 18:00 Clem never got in for breakfast.")
 
