@@ -1,12 +1,8 @@
 // Reads the drawn timetable back, and compares it with the record that the audit checks.
 import random
 import ./timetable { Slot }
+import ./testing/reading { cells_of }
 import ./testing/time { pass }
-
-// A row's cells, each with one character.
-fn cells_of(row: [Run]) -> List<Run> {
-  row.flat_map(run => run.text.char_list().map(char => Run { text: "{char}", style: run.style }))
-}
 
 // What the help says that a slot looks like.
 fn lettering(slot: Slot) -> Text {

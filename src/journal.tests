@@ -2,6 +2,8 @@
 // since each further digit of the day takes a column from the words.
 import random
 import ./app { Page }
+import ./testing/key_codes { down, end, home, page_up, up }
+import ./testing/reading { list_rows, scroll_through }
 import ./testing/time { pass, skip_days }
 
 type Columns = Int where 50 <= it <= 80
@@ -24,7 +26,6 @@ fn text_of(app: App, entry: Entry) -> Text {
   if app.timetable.covers(entry.at) { "{text} {demand.explain(it, app.timetable)}" } else { text }
 }
 
-// The rows that aren't blank, without the scroll bar.
 fn rows_shown(edit session: ui.Session, app: App, page: Page) -> List<Text> {
   frame = session.render((edit provider) => with ui.View = edit provider {
     match page {
@@ -34,8 +35,12 @@ fn rows_shown(edit session: ui.Session, app: App, page: Page) -> List<Text> {
     }
   })
 
-  rows = frame.text().lines().map(line => "{line.trim_suffix("┃").trim_end()}")
-  rows.filter(row => not row.is_empty())
+  list_rows(frame.text().lines())
+}
+
+fn rows_after(keys: Str, edit session: ui.Session, app: App, page: Page) -> List<Text> {
+  session.send_keys(keys)
+  rows_shown(edit session, app, page)
 }
 
 // The rows say all of these entries and nothing else, and one that fits has a row to itself.
@@ -49,15 +54,7 @@ test "scrolling shows every entry whole" (seed: u64, columns: Columns) {
   (app, page) = (played(seed), each(Page.demands, Page.diary))
   var session = ui.Session.new((columns, 12))
   _ = rows_shown(edit session, app, page)
-  session.send_keys("\x1b[H")
-  var rows = rows_shown(edit session, app, page)
-  loop {
-    session.send_keys("\x1b[B")
-    shown = rows_shown(edit session, app, page)
-    if shown == rows.last_items(shown.size) { break }
-    rows.extend(shown.last_items(1))
-  }
-
+  rows = scroll_through(key => rows_after(key, edit session, app, page))
   entries = app.street.diary.filter(entry => page == :diary or entry.event is :asked(_))
   check_rows(rows, app, entries, columns - 1)  // The scroll bar has the last column.
 }
@@ -81,11 +78,6 @@ test "the street shows the newest entries whole, and as many as fit" (seed: u64,
 expect style_of(Entry { at: 0, event: :shut_out(:fig) })
   == style_of(Entry { at: 0, event: :went_hungry(:fig, :supper) })
 
-fn rows_after(keys: Str, edit session: ui.Session, app: App, page: Page) -> List<Text> {
-  session.send_keys(keys)
-  rows_shown(edit session, app, page)
-}
-
 // The entries that a page lists, from the one that has the top row on.
 fn listed_from_top(rows: [Text], app: App, page: Page) -> List<Entry> {
   entries = app.street.diary.filter(entry => page == :diary or entry.event is :asked(_))
@@ -99,7 +91,6 @@ test "as time passes, a list keeps its top row, or follows the newest if it's at
   seed: u64,
   columns: Columns,
 ) {
-  (up, down, page_up, home, end) = ("\x1b[A", "\x1b[B", "\x1b[5~", "\x1b[H", "\x1b[F")
   page = each(Page.demands, Page.diary)
   var rng = random.new(seed), app = played(seed), session = ui.Session.new((columns, 8))
   skip_days(edit app, 6)

@@ -1,14 +1,10 @@
 // Reads the drawn rounds back, and compares them with the street.
 import random
+import ./testing/reading { cells_of }
 
 fn drawn(app: App) -> Frame {
   var session = ui.Session.new((80, 14))
   session.render((edit provider) => with ui.View = edit provider { rounds(app) })
-}
-
-// A row's cells, each with one character.
-fn cells_of(row: [Run]) -> List<Run> {
-  row.flat_map(run => run.text.char_list().map(char => Run { text: "{char}", style: run.style }))
 }
 
 // The text in some hours' columns. Styles are left out, as a terminal may have none.

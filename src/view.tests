@@ -2,13 +2,9 @@
 import random
 import ./cast { Cat }
 import ./snag
+import ./testing/key_codes { down, enter, escape, home, left, page_down, page_up, right, up }
+import ./testing/reading { list_rows, scroll_through }
 import ./testing/time { run_until, skip_days }
-
-const up = "\x1b[A"
-const down = "\x1b[B"
-const right = "\x1b[C"
-const left = "\x1b[D"
-const home = "\x1b[H"
 
 // The line of the screen that begins with this label.
 fn row(screen: Str, label: Str) -> Text {
@@ -27,7 +23,7 @@ type Player { app: App, session: ui.Session }
 
 fn Player.new() -> Player {
   var player = Player { app: App.new(), session: ui.Session.new((80, 24)) }
-  _ = player.press("\r")  // This leaves the help.
+  _ = player.press(enter)  // This leaves the help.
   player
 }
 
@@ -55,20 +51,16 @@ fn Player.wait(edit self, beats: Size) -> Text {
 fn Player.listed(edit self) -> List<Text> {
   first = if @app.page == :demands { 2 + chart.height } else { 1 }
   lines = @screen().lines()
-  lines[first..lines.size - 2].map(line => "{line.trim_suffix("┃").trim_end()}")
+  list_rows(lines[first..lines.size - 2])
 }
 
 // Opens the diary, scrolls through it a row at a time, and goes back to the street.
 fn Player.read_diary(edit self) -> List<Text> {
   _ = @press("d")
-  _ = @press(home)
-  var rows = @listed()
-  loop {
-    _ = @press(down)
-    listed = @listed()
-    if listed == rows.last_items(listed.size) { break }
-    rows.extend(listed.last_items(1))
-  }
+  rows = scroll_through(key => {
+    _ = @press(key)
+    @listed()
+  })
 
   _ = @press("d")
   rows
@@ -367,8 +359,6 @@ test "the line under the timetable names both cats that missed a turn in one slo
   expect screen.contains("The compost heap at 01:00: Admiral and Biscuit missed a turn.")
 }
 
-const escape = "\x1b"
-
 // A new game that's paused, after this many skips, with the rounds page open.
 fn Player.planning(skips: Size) -> Player {
   var player = Player.new()
@@ -433,14 +423,10 @@ test "looking at the rounds changes nothing, and their keys are the street's" (s
   }
 }
 
-const page_up = "\x1b[5~"
-const page_down = "\x1b[6~"
-
 // The rows between the count and the lines of keys, without the scroll bar.
 fn snags_on(screen: Str) -> List<Text> {
   lines = screen.lines()
-  rows = lines[17..lines.size - 2].map(line => "{line.trim_suffix("┃").trim_end()}")
-  rows.filter(row => not row.is_empty())
+  list_rows(lines[17..lines.size - 2])
 }
 
 // Pages through the list from its top, as the page says to.
