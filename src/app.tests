@@ -1,6 +1,7 @@
 import random
 import ./cast { Outing }
 import ./testing/time { pass, run_until }
+import ./testing/winning
 
 // Counts a day's troubles by reading the whole diary, as a player would.
 fn troubles_on(app: App, day: Int) -> Int {
@@ -35,14 +36,13 @@ fn App.go_to(edit self, cat: Cat, hour: Hour) { @move_cursor(Int(cat) - Int(@cat
 // A street that has had two calm days, and will have a third if it's left alone.
 fn nearly_at_peace() -> App {
   var app = App.new()
-  for index, (breakfast, supper) in [(9, 18), (9, 15), (7, 19), (5, 18), (9, 15), (7, 16)] {
-    for hour in 0..24 {
-      app.go_to(Cat.all[index], hour)
-      if hour == breakfast or hour == supper { app.move_meal() }
-      if app.street.is_locked(app.cat, hour) { app.toggle_flap() }
+  for move in winning.moves(app.street) {
+    app.go_to(move.cat, move.hour)
+    match move.kind {
+      :open_flap => app.toggle_flap()
+      :move_meal(_) => app.move_meal()
+      :build_walkway => app.toggle_walkway()
     }
-
-    if app.cat.home is :pond | :mint { app.toggle_walkway() }
   }
 
   while peace.outlook(app.tallies) != :calm(2) { app.skip_to_tomorrow() }

@@ -3,6 +3,7 @@ import ./peace
 import ./plan { Trip }
 import ./snag
 import ./testing/time { run_until }
+import ./testing/winning
 
 // A street in which only these cats can get out, at any hour.
 fn street_of(cats: [Cat]) -> Street {
@@ -358,21 +359,19 @@ test "left alone, the cats settle most of their quarrels but never all of them" 
   expect quarrels[2..].all(count => 0 < count and count * 3 < quarrels[0])
 }
 
-fn Street.set_to_win(edit self) {
-  @toggle_walkway(:pond)
-  @toggle_walkway(:mint)
-  for index, (breakfast, supper) in [(9, 18), (9, 15), (7, 19), (5, 18), (9, 15), (7, 16)] {
-    cat = Cat.all[index]
-    expect @move_meal(cat, :breakfast, breakfast) and @move_meal(cat, :supper, supper)
-    for hour in 0..24 {
-      if @is_locked(cat, hour) { @toggle_flap(cat, hour) }
+fn Street.set_winning_street(edit self) {
+  for move in winning.moves(self) {
+    match move.kind {
+      :open_flap => @toggle_flap(move.cat, move.hour)
+      :move_meal(meal) => expect @move_meal(move.cat, meal, move.hour)
+      :build_walkway => @toggle_walkway(move.cat.home)
     }
   }
 }
 
 test "open flaps, staggered meals and two walkways bring a peace that lasts" {
   var street = Street.new()
-  street.set_to_win()
+  street.set_winning_street()
   expect street.troubles(40)[5..].all(count => count == 0)
 }
 
@@ -384,7 +383,7 @@ fn check_peace_after_odd_nights(seed: u64) {
     _ = street.troubles(1 + rng.below(3))
   }
 
-  street.set_to_win()
+  street.set_winning_street()
   expect street.troubles(20).last_items(3) == [0, 0, 0]
 }
 

@@ -5,6 +5,7 @@ import ./snag
 import ./testing/key_codes { down, enter, escape, home, left, page_down, page_up, right, up }
 import ./testing/reading { list_rows, scroll_through }
 import ./testing/time { run_until, skip_days }
+import ./testing/winning
 
 // The line of the screen that begins with this label.
 fn row(screen: Str, label: Str) -> Text {
@@ -271,14 +272,7 @@ test "the title bar charts each day's troubles, and says how they're going" {
 test "the game can be won from the keyboard, and stops to say so" {
   var player = Player.new()
   _ = player.press("nnn")
-  for (breakfast, supper) in [(7, 19), (5, 18), (9, 15), (7, 16), (9, 18), (9, 15)] {
-    keys = right.repeat(breakfast) + "m" + right.repeat(supper - breakfast) + "m"
-    _ = player.press(keys + right.repeat(24 - supper) + down)
-  }
-
-  // Open Clem's and Duchess's flaps from 22:00 to 06:00, and bridge the pond and the catmint.
-  open_up = left + left + ("f" + right).repeat(8) + left.repeat(6)
-  _ = player.press(open_up + down + open_up + "w" + down + "w")
+  player.set_winning_street()
   expect row(player.press("nnn"), "Out").contains("calm day 1 of 3")
   screen = player.press("dnn")  // It's announced on the street, whichever page was showing.
   expect screen.contains("Peace has settled on the street, after 8 days.")
@@ -529,15 +523,15 @@ test "an outing has one line for its locked flap, at the first hour that's locke
   expect player.read_snags() == snags_on_day_4[..10]
 }
 
-// Opens every flap, staggers the meals, and bridges the pond and the catmint.
 fn Player.set_winning_street(edit self) {
-  for cat in [Cat.duchess, Cat.eric] { _ = @press_at(cat, 0, "w") }
-  for at, (breakfast, supper) in [(9, 18), (9, 15), (7, 19), (5, 18), (9, 15), (7, 16)] {
-    cat = Cat.all[at]
-    for hour in [breakfast, supper] { _ = @press_at(cat, hour, "m") }
-    for hour in 0..24 {
-      if @app.street.is_locked(cat, hour) { _ = @press_at(cat, hour, "f") }
+  for move in winning.moves(@app.street) {
+    key = match move.kind {
+      :open_flap => "f"
+      :move_meal(_) => "m"
+      :build_walkway => "w"
     }
+
+    _ = @press_at(move.cat, move.hour, key)
   }
 }
 
