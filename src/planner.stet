@@ -14,10 +14,13 @@ import ./street { Street }
 // One has its outings and meals, and the other its flap.
 const rows_per_cat = 2
 
+// The hours are above the cats, and the walkways and the legend below them.
+pub const height = 2 + Cat.all.size * rows_per_cat
+
 const legend = "= outing  ? to be learned  ><> meal  [x] locked"
 
 pub fn rounds(app: App) {
-  ui.canvas(height: :fixed(2 + Cat.all.size * rows_per_cat), (edit frame) => {
+  ui.canvas(height: :fixed(height), (edit frame) => {
     chart.draw_hours(edit frame, app)
     for at, cat in Cat.all { draw_cat(edit frame, app, cat, row: 1 + at * rows_per_cat) }
 

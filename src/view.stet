@@ -10,7 +10,7 @@ import ./picture
 import ./planner
 import ./title_bar
 
-const beat = 50ms
+pub const beat = 50ms
 
 // The timetable needs all of these columns.
 const min_columns = 80

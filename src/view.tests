@@ -1,71 +1,13 @@
-// A Session runs the view with no terminal.
 import random
 import ./cast { Cat }
 import ./snag
-import ./testing/key_codes { down, enter, escape, home, left, page_down, page_up, right, up }
-import ./testing/reading { list_rows, scroll_through }
+import ./testing/key_codes { down, escape, home, left, page_down, page_up, right, up }
+import ./testing/player { Player }
+import ./testing/reading { row, slot, snags_on, starts }
 import ./testing/time { run_until, skip_days }
-import ./testing/winning
-
-// The line of the screen that begins with this label.
-fn row(screen: Str, label: Str) -> Text {
-  screen.lines().first_where(line => line.starts_with(label)) else panic("no {label} in {screen}")
-}
-
-// The three columns of one hour in the timetable's row that has this label.
-fn slot(screen: Str, label: Str, hour: Int) -> Text {
-  row(screen, label).char_list()[8 + 3 * hour..].first_items(3).map(char => "{char}").join("")
-}
 
 // Only the picture of the street.
 fn gardens(screen: Str) -> Text { screen.lines()[1..1 + picture.height].join("\n") }
-
-type Player { app: App, session: ui.Session }
-
-fn Player.new() -> Player {
-  var player = Player { app: App.new(), session: ui.Session.new((80, 24)) }
-  _ = player.press(enter)  // This leaves the help.
-  player
-}
-
-fn Player.screen(edit self) -> Text {
-  frame = @session.render((edit provider) => with ui.View = edit provider { show(edit @app) })
-  frame.text()
-}
-
-// Returns the text on the screen afterwards.
-fn Player.press(edit self, keys: Str) -> Text {
-  @session.send_keys(keys)
-  @screen()
-}
-
-fn Player.wait(edit self, beats: Size) -> Text {
-  for _ in 0..beats {
-    @session.advance(beat)
-    _ = @screen()
-  }
-
-  @screen()
-}
-
-// The rows of the list that's showing, without its scroll bar.
-fn Player.listed(edit self) -> List<Text> {
-  first = if @app.page == :demands { 2 + chart.height } else { 1 }
-  lines = @screen().lines()
-  list_rows(lines[first..lines.size - 2])
-}
-
-// Opens the diary, scrolls through it a row at a time, and goes back to the street.
-fn Player.read_diary(edit self) -> List<Text> {
-  _ = @press("d")
-  rows = scroll_through(key => {
-    _ = @press(key)
-    @listed()
-  })
-
-  _ = @press("d")
-  rows
-}
 
 test "the street starts with six cats asleep" {
   var player = Player.new()
@@ -241,7 +183,7 @@ test "a demand loses its explanation when its day drops off the timetable" {
 
   // The page of her demands now begins with the second day, whose demands are still explained.
   _ = player.press("c")
-  first = player.press(home).lines()[2 + chart.height]
+  first = player.press(home).lines()[reading.first_demand_row]
   expect first.starts_with("2 00:06 Clem wants out. It's her turn at the bird table.")
 }
 
@@ -353,26 +295,6 @@ test "the line under the timetable names both cats that missed a turn in one slo
   expect screen.contains("The compost heap at 01:00: Admiral and Biscuit missed a turn.")
 }
 
-// A new game that's paused, after this many skips, with the rounds page open.
-fn Player.planning(skips: Size) -> Player {
-  var player = Player.new()
-  _ = player.press(" " + "n".repeat(skips) + "r")
-  player
-}
-
-// Moves the cursor with the arrows, and presses these keys there.
-fn Player.press_at(edit self, cat: Cat, hour: Int, keys: Str) -> Text {
-  downs = down.repeat((Int(cat) - Int(@app.cat)).floor_mod(6))
-  @press(downs + right.repeat((hour - @app.hour).floor_mod(24)) + keys)
-}
-
-// The hours at which a garden's name begins, in a cat's row of the rounds.
-fn starts(screen: Str, cat: Cat) -> List<Int> {
-  hours = List.filled_by(24, hour => hour)
-  line = row(screen, cat.title).pad_end(80)
-  hours.filter(hour => Cat.all.any(it => line[8 + 3 * hour..].starts_with(it.home.name)))
-}
-
 test "r opens the rounds from any page, and r or Esc goes back to the street" {
   var player = Player.new()
   expect player.press("n").contains("r rounds  c Clem  d diary  ? help  q quit")
@@ -407,33 +329,13 @@ test "looking at the rounds changes nothing, and their keys are the street's" (s
   for _ in 0..60 {
     (key, beats) = (keys[rng.below(keys.size)], rng.below(3))
     _ = (watcher.press(key), planner.press(key))
-    (street, rounds) = (watcher.wait(beats), planner.wait(beats))
+    _ = watcher.wait(beats)
+    rounds = planner.wait(beats)
     expect planner.app.street == watcher.app.street and planner.app.tallies == watcher.app.tallies
     expect planner.app.timetable == watcher.app.timetable
     expect (planner.app.cat, planner.app.hour) == (watcher.app.cat, watcher.app.hour)
-
-    answer = street.lines()[1 + picture.height + chart.height + chart.house_height]
-    expect planner.app.page == :rounds and rounds.lines().has(answer)
+    expect planner.app.page == :rounds and rounds.lines().has(watcher.answer())
   }
-}
-
-// The rows between the count and the lines of keys, without the scroll bar.
-fn snags_on(screen: Str) -> List<Text> {
-  lines = screen.lines()
-  list_rows(lines[17..lines.size - 2])
-}
-
-// Pages through the list from its top, as the page says to.
-fn Player.read_snags(edit self) -> List<Text> {
-  var lines = snags_on(@press(page_up.repeat(20)))
-  while @screen().contains("PgUp and PgDn show the rest") {
-    unread = snags_on(@press(page_down)).filter(line => not lines.has(line))
-    if unread.is_empty() { break }
-    lines.extend(unread)
-  }
-
-  _ = @press(page_up.repeat(20))
-  lines
 }
 
 const snags_on_day_4: List<Text> = [
@@ -523,18 +425,6 @@ test "an outing has one line for its locked flap, at the first hour that's locke
   expect player.read_snags() == snags_on_day_4[..10]
 }
 
-fn Player.set_winning_street(edit self) {
-  for move in winning.moves(@app.street) {
-    key = match move.kind {
-      :open_flap => "f"
-      :move_meal(_) => "m"
-      :build_walkway => "w"
-    }
-
-    _ = @press_at(move.cat, move.hour, key)
-  }
-}
-
 test "a street that's well arranged comes to have no snags, and then peace" {
   var player = Player.planning(skips: 0)
   player.set_winning_street()
@@ -588,17 +478,6 @@ test "the list is full and can all be read, wherever it was scrolled to when it 
     expect snags_on(player.screen()).size == min(lines.size, 5) and player.read_snags() == lines
   }
 }
-
-// Presses u, and returns the line under the timetable or the rounds.
-fn Player.undo(edit self) -> Text {
-  lines = @press("u").lines()
-  street_row = 1 + picture.height + chart.height + chart.house_height
-  lines[if @app.page == :street { street_row } else { 15 }].trim_end()
-}
-
-fn Player.cursor(self) -> (Cat, Int) { (@app.cat, @app.hour) }
-
-fn Player.shows(edit self, words: Str) -> Bool { @screen().contains(words) }
 
 test "u undoes an o that opened the flap, and not one that found it open" {
   var player = Player.new()
