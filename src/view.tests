@@ -315,7 +315,7 @@ test "the rounds show only once day 1 is over, and time runs on their page" {
 }
 
 test "the rounds page shows when each cat's outings begin" {
-  var player = Player.planning(skips: 3)
+  var player = Player.on_rounds(skips: 3)
   screen = player.screen()
   expect Cat.all.map(cat => starts(screen, cat))
     == [[0, 9, 19], [2, 11, 20], [0, 10, 21], [0, 8, 19], [0, 10, 18], [0, 11, 20]]
@@ -353,7 +353,7 @@ const snags_on_day_4: List<Text> = [
 ]
 
 test "the snags show only once day 1 is over" {
-  var player = Player.planning(skips: 0)
+  var player = Player.on_rounds()
   screen = player.screen()
   expect screen.contains("Watch the street for a day first.")
   expect ["Clashes", "snags", "both need", "locked"].all(words => not screen.contains(words))
@@ -362,13 +362,13 @@ test "the snags show only once day 1 is over" {
 }
 
 test "the snags of a street that's left alone are counted and listed" {
-  var player = Player.planning(skips: 3)
+  var player = Player.on_rounds(skips: 3)
   expect player.screen().contains("Clashes 8, locked flaps 3, meals to learn 0.")
   expect player.read_snags() == snags_on_day_4
 }
 
 test "a walkway takes its garden out of the clashes of the cats that only cross it" {
-  var player = Player.planning(skips: 3), lines = copy snags_on_day_4
+  var player = Player.on_rounds(skips: 3), lines = copy snags_on_day_4
   expect player.press_at(:duchess, 0, "w").contains("Walkways: pond ")
   lines[4] = "10:00 Clem and Eric both need the sunny shed."
   lines[9] = "21:00 Clem and Fig both need the catmint."
@@ -381,7 +381,7 @@ test "a walkway takes its garden out of the clashes of the cats that only cross 
 }
 
 test "a moved meal shows at once what it will do, and moving it back undoes that" {
-  var player = Player.planning(skips: 3)
+  var player = Player.on_rounds(skips: 3)
   screen = player.press_at(:eric, 5, "m")
   expect starts(screen, :eric) == [0, 6, 18] and row(screen, "Eric").contains("><>shed??")
   expect screen.contains("Clashes 6, locked flaps 3, meals to learn 1.")
@@ -397,7 +397,7 @@ test "a moved meal shows at once what it will do, and moving it back undoes that
 }
 
 test "a cat keeps its old round on the day that its meal is moved, and has learned it by the next" {
-  var player = Player.planning(skips: 3)
+  var player = Player.on_rounds(skips: 3)
   screen = player.press_at(:eric, 5, "mn")
   expect starts(screen, :eric) == [0, 6, 18] and row(screen, "Eric").contains("><>shed==")
   expect screen.contains("Clashes 6, locked flaps 3, meals to learn 0.")
@@ -406,7 +406,7 @@ test "a cat keeps its old round on the day that its meal is moved, and has learn
 }
 
 test "a meal that's moved after it has been eaten takes a day longer to learn" {
-  var player = Player.planning(skips: 3)
+  var player = Player.on_rounds(skips: 3)
   run_until(edit player.app, day: 4, hour: 12)
   day_5 = player.press_at(:eric, 5, "mn")
   expect day_5.contains("Day 5  00:00") and day_5.contains("meals to learn 1.")
@@ -416,7 +416,7 @@ test "a meal that's moved after it has been eaten takes a day longer to learn" {
 }
 
 test "an outing has one line for its locked flap, at the first hour that's locked" {
-  var player = Player.planning(skips: 3)
+  var player = Player.on_rounds(skips: 3)
   lines = snags_on_day_4[..10] + ["21:00 Clem's flap is locked during the evening stroll."]
   expect player.press_at(:clem, 21, "f").contains("locked flaps 3") and player.read_snags() == lines
   _ = player.press_at(:clem, 20, "f")
@@ -426,7 +426,7 @@ test "an outing has one line for its locked flap, at the first hour that's locke
 }
 
 test "a street that's well arranged comes to have no snags, and then peace" {
-  var player = Player.planning(skips: 0)
+  var player = Player.on_rounds()
   player.set_winning_street()
   expect snags_on(player.press("nnnn")) == ["02:00 Biscuit and Clem both need the bird table."]
   screen = player.press("n")
@@ -439,7 +439,7 @@ test "a street that's well arranged comes to have no snags, and then peace" {
 }
 
 test "every snag can be read when every flap is locked" {
-  var player = Player.planning(skips: 1)
+  var player = Player.on_rounds(skips: 1)
   for cat in Cat.all {
     for hour in 0..24 {
       if not player.app.street.is_locked(cat, hour) { _ = player.press_at(cat, hour, "f") }
@@ -453,7 +453,7 @@ test "every snag can be read when every flap is locked" {
 }
 
 test "the page says how to reach the other snags just when some don't fit" {
-  var player = Player.planning(skips: 3)
+  var player = Player.on_rounds(skips: 3)
   (rows, has_hint) = each((29, true), (30, false))
   player.session.resize((80, rows))
   expect player.screen().contains("PgUp and PgDn") == has_hint
@@ -463,7 +463,7 @@ test "the page says how to reach the other snags just when some don't fit" {
 test "the list is full and can all be read, wherever it was scrolled to when it changed" (
   seed: u64,
 ) {
-  var rng = random.new(seed), player = Player.planning(skips: 1)
+  var rng = random.new(seed), player = Player.on_rounds(skips: 1)
   for _ in 0..6 {
     _ = player.press(page_down.repeat(rng.below(6)))
     for _ in 0..6 {
@@ -480,8 +480,7 @@ test "the list is full and can all be read, wherever it was scrolled to when it 
 }
 
 test "u undoes an o that opened the flap, and not one that found it open" {
-  var player = Player.new()
-  _ = player.press(" ")
+  var player = Player.paused()
   expect player.undo() == "Nothing to undo."
   _ = player.press("oo")
   _ = player.press_at(:fig, 5, "")
@@ -492,7 +491,7 @@ test "u undoes an o that opened the flap, and not one that found it open" {
 }
 
 test "u takes a meal back a move at a time, and its outing with it" {
-  var player = Player.planning(skips: 3)
+  var player = Player.on_rounds(skips: 3)
   for hour in [5, 9, 9, 12] { _ = player.press_at(:eric, hour, "m") }
   expect player.undo() == "Undone. Eric's breakfast is now at 05:00."
   expect player.shows("Clashes 6, locked flaps 3, meals to learn 1.")
@@ -504,7 +503,7 @@ test "u takes a meal back a move at a time, and its outing with it" {
 }
 
 test "u takes a walkway down or puts it back, and passes over one that was refused" {
-  var player = Player.planning(skips: 3)
+  var player = Player.on_rounds(skips: 3)
   for cat in [Cat.duchess, Cat.eric, Cat.biscuit] { _ = player.press_at(cat, 4, "w") }
   expect player.shows("There's no timber left.") and player.shows("Clashes 7,")
   expect player.undo() == "Undone. The walkway past the catmint is down. There's timber for 1 more."
@@ -516,7 +515,7 @@ test "u takes a walkway down or puts it back, and passes over one that was refus
 }
 
 test "the street and the rounds undo the same changes, and u does nothing on the other pages" {
-  var player = Player.planning(skips: 3)
+  var player = Player.on_rounds(skips: 3)
   _ = player.press_at(:clem, 22, "f")
   expect player.press_at(:fig, 15, "m").contains("Clashes 6, locked flaps 2, meals to learn 1.")
   screen = player.press(each("d", "c", "?"))
@@ -531,7 +530,7 @@ test "the street and the rounds undo the same changes, and u does nothing on the
 }
 
 test "u reaches back to an earlier day, but the clock, the diary and the timetable don't go back" {
-  var player = Player.planning(skips: 0)
+  var player = Player.on_rounds()
   _ = player.press_at(:admiral, 0, "f" + right + "fn")
   timetable = copy player.app.timetable
   expect player.shows("Clashes 11, locked flaps 4, meals to learn 0.")
@@ -584,7 +583,7 @@ test "u waits for a cat to get off the walkway, and works while time runs" {
 }
 
 test "a cat that has learned a meal's move has to learn that it was undone" {
-  var player = Player.planning(skips: 3)
+  var player = Player.on_rounds(skips: 3)
   expect starts(player.press_at(:eric, 5, "mn"), :eric) == [0, 6, 18]
   round = player.app.street.round(:eric)
   expect player.undo() == "Undone. Eric's breakfast is now at 07:00."
@@ -596,7 +595,7 @@ test "a cat that has learned a meal's move has to learn that it was undone" {
 }
 
 test "a meal that's undone to an hour already past is served at once" {
-  var player = Player.planning(skips: 3)
+  var player = Player.paused(skips: 3)
   _ = player.press_at(:eric, 10, "m")
   run_until(edit player.app, day: 4, hour: 8)
   expect player.undo() == "Undone. Eric's breakfast is now at 07:00, but at 08:00 on day 4."
@@ -605,7 +604,7 @@ test "a meal that's undone to an hour already past is served at once" {
 }
 
 test "an undo that comes after the moved meal was eaten says so, and leaves a snag" {
-  var player = Player.planning(skips: 0)
+  var player = Player.paused()
   player.set_winning_street()
   expect player.press("n".repeat(8)).contains("Peace has settled on the street, after 8 days.")
   _ = player.press("r")
@@ -619,7 +618,7 @@ test "an undo that comes after the moved meal was eaten says so, and leaves a sn
 }
 
 test "an undo that comes a minute before the moved meal leaves nothing to learn" {
-  var player = Player.planning(skips: 3)
+  var player = Player.on_rounds(skips: 3)
   _ = player.press_at(:eric, 5, "m")
   run_until(edit player.app, day: 4, hour: 4, minute: 59)
   expect player.undo() == "Undone. Eric's breakfast is now at 07:00."
@@ -627,7 +626,7 @@ test "an undo that comes a minute before the moved meal leaves nothing to learn"
 }
 
 test "a cat learns the hour of a meal that it ate before the undo" {
-  var player = Player.planning(skips: 3)
+  var player = Player.on_rounds(skips: 3)
   _ = player.press_at(:eric, 5, "m")
   run_until(edit player.app, day: 4, hour: 6)
   expect player.undo() == "Undone. Eric's breakfast is now at 07:00, but at 05:00 on day 4."
@@ -639,7 +638,7 @@ test "a cat learns the hour of a meal that it ate before the undo" {
 }
 
 test "an undo to an hour already past says when the meal is about to be served" {
-  var player = Player.planning(skips: 3)
+  var player = Player.on_rounds(skips: 3)
   _ = player.press_at(:eric, 10, "m")
   (hour, minute) = each((8, 59), (9, 0), (9, 58))
   run_until(edit player.app, day: 4, hour, minute)
@@ -650,7 +649,7 @@ test "an undo to an hour already past says when the meal is about to be served" 
 }
 
 test "a meal that was served at another hour is one to learn until the food is missed" {
-  var player = Player.planning(skips: 3)
+  var player = Player.on_rounds(skips: 3)
   _ = player.press_at(:clem, 5, "m" + (right + "f").repeat(13))
   run_until(edit player.app, day: 4, hour: 5, minute: 30)
   answer = "Clem's breakfast is now at 07:00, but at 05:00 on day 4."
@@ -670,7 +669,7 @@ fn Player.shut_outs(edit self, day: Int) -> List<Text> {
 }
 
 test "there's no peace while your cat is shut out every night" {
-  var player = Player.planning(skips: 0)
+  var player = Player.paused()
   player.set_winning_street()
   _ = player.press_at(:clem, 22, ("f" + right).repeat(8))
   for _ in 0..10 { expect not player.press("n").contains("Peace has settled") }
@@ -685,7 +684,7 @@ test "there's no peace while your cat is shut out every night" {
 }
 
 test "any cat's long wait to get in is one trouble, and a short wait is none" {
-  var player = Player.planning(skips: 0)
+  var player = Player.paused()
   player.set_winning_street()
   _ = player.press("n".repeat(8))
   _ = player.press_at(:admiral, 1, ("f" + right).repeat(4))
@@ -696,7 +695,7 @@ test "any cat's long wait to get in is one trouble, and a short wait is none" {
 }
 
 test "a night prowl that's scared off its first hour doesn't get stuck between the others" {
-  var player = Player.planning(skips: 0)
+  var player = Player.paused()
   _ = player.press_at(:duchess, 0, ("f" + right).repeat(3))
   for _ in 0..2 { _ = player.press_at(:eric, 0, "fnnn") }
   expect player.read_diary()
@@ -707,7 +706,7 @@ test "a night prowl that's scared off its first hour doesn't get stuck between t
 }
 
 test "your cat's demands keep their top row at midnight, until it's too old to be listed" {
-  var player = Player.planning(skips: 12)
+  var player = Player.paused(skips: 12)
   _ = player.press("c" + page_up + page_up)
   for _ in 0..=3 {
     expect player.listed()[0].starts_with("9 22:52")
@@ -718,7 +717,7 @@ test "your cat's demands keep their top row at midnight, until it's too old to b
 }
 
 test "your cat's demands keep their top row through quick keys, running time and a resize" {
-  var player = Player.planning(skips: 12)
+  var player = Player.paused(skips: 12)
   _ = player.press("c" + page_up + page_up + "nn ++")
   expect player.wait(130).contains("Day 16") and player.listed()[0].starts_with("9 22:52")
   player.session.resize((120, 30))

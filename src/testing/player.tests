@@ -16,10 +16,17 @@ pub fn Player.new() -> Player {
   player
 }
 
-// A new game that's paused, after this many skips, with the rounds page open.
-pub fn Player.planning(skips: Size) -> Player {
+// A new game on the street page, paused after this many skips to the next day.
+pub fn Player.paused(skips: Size = 0) -> Player {
   var player = Player.new()
-  _ = player.press(" " + "n".repeat(skips) + "r")
+  _ = player.press(" " + "n".repeat(skips))
+  player
+}
+
+// The same, with the rounds page open.
+pub fn Player.on_rounds(skips: Size = 0) -> Player {
+  var player = Player.paused(skips)
+  _ = player.press("r")
   player
 }
 
