@@ -1,20 +1,11 @@
+// The clock's keys and the terminal's size. playing/ has the tests of each page and its keys.
 import random
 import ./cast { Cat }
 import ./snag
 import ./testing/key_codes { down, escape, home, left, page_down, page_up, right, up }
 import ./testing/player { Player }
-import ./testing/reading { row, slot, snags_on, starts }
+import ./testing/reading { row, snags_on, starts }
 import ./testing/time { run_until, skip_days }
-
-// Only the picture of the street.
-fn gardens(screen: Str) -> Text { screen.lines()[1..1 + picture.height].join("\n") }
-
-test "the street starts with six cats asleep" {
-  var player = Player.new()
-  screen = player.screen()
-  expect screen.contains("Day 1  00:00") and screen.contains("3 Clem (you)")
-  expect Cat.all.all(cat => screen.contains("=-{cat.initial()}-= z"))
-}
 
 test "time passes at the chosen speed, and not while it's paused" {
   var player = Player.new()
@@ -24,108 +15,6 @@ test "time passes at the chosen speed, and not while it's paused" {
   _ = player.press("- ")
   expect player.wait(5).contains("00:34 paused")
   expect player.press("n").contains("Day 2  00:00")
-}
-
-test "a cat that's out is drawn in the garden, and one that's shut in asks at the flap" {
-  var player = Player.new()
-  screen = player.wait(30)
-  expect screen.lines()[1..5].any(line => line.contains("=^F^=")) and not screen.contains("=-F-=")
-  expect screen.contains("=^C^= mew")
-}
-
-test "a standoff is drawn, and its scent has faded by breakfast" {
-  var player = Player.new()
-  screen = player.wait(20)
-  expect screen.contains("*^A^* hss") and screen.contains("*^B^*") and screen.contains("•")
-  later = gardens(player.wait(4 * 60))
-  expect later.contains("·") and not later.contains("•")
-  expect not gardens(player.wait(100)).contains("·")
-}
-
-test "the timetable starts empty, and shows who stayed and who passed" {
-  var player = Player.new()
-  expect row(player.screen(), "1 heap").trim() == "1 heap  ·"
-  expect row(player.press("nn"), "1 heap").starts_with("1 heap  ·  A  B  B  ·  ·  ·  ·  ·  a  a  ")
-}
-
-test "the line under the timetable counts the days on which each cat used the cursor's slot" {
-  var player = Player.new()
-  expect player.screen().contains("The sunny shed at 00:00: still watching.")
-  expect player.press("nnn" + up + up).contains("heap at 00:00, in 3 days: Admiral 3, Biscuit 1")
-  expect player.press(up + left).contains("The long grass at 23:00, in 3 days: nobody")
-  expect player.press(down + right + right).contains("The compost heap at 01:00")
-}
-
-test "f unlocks the flap at the cursor's hour, and the cat goes out" {
-  var player = Player.new()
-  expect row(player.wait(30), "C flap").starts_with("C flap  [x][x]")
-  screen = player.press("f")
-  expect row(screen, "C flap").starts_with("C flap  [ ][x]")
-  expect screen.contains("Clem's flap is open from 00:00 to 01:00 every day.")
-  expect player.wait(1).lines()[4].contains("=^C^=")
-}
-
-test "f locks the flap of the house at the cursor, and no other" {
-  var player = Player.new()
-  screen = player.press(up + right + "f")
-  expect screen.contains("Biscuit's flap is locked from 01:00 to 02:00 every day.")
-  expect row(screen, "B flap").starts_with("B flap  [ ][x][ ]")
-  expect row(player.press(up), "A flap").starts_with("A flap  [ ][ ][ ]")
-}
-
-test "m moves whichever meal can be served at the cursor's hour" {
-  var player = Player.new()
-  expect player.press("m").contains("breakfast from 05:00 to 10:00, and supper from 15:00 to 19:00")
-  expect player.press(right.repeat(5) + "m").contains("Clem's breakfast is now at 05:00.")
-  screen = player.press(right.repeat(14) + "m")
-  expect screen.contains("Clem's supper is now at 19:00.")
-  expect row(screen, "C meals").words().list()
-    == ["C", "meals", "><>---------------", "------------><>"]
-}
-
-test "w puts a walkway up or takes it down, or says why it can't" {
-  var player = Player.new()
-  expect player.press(up + "w").contains("╒════════════╕")
-  expect player.press(down + down + "w").contains("past the pond is up. There's timber for 0 more.")
-  expect player.press(down + "w").contains("no timber left")
-  expect player.press(down + "w").contains("end of the row")
-  expect not player.press(up + up + "w" + up + up + "w").contains("═")
-}
-
-test "w wastes no timber on the shed, and says so even when there's none left" {
-  var player = Player.new()
-  refusal = "No cat needs to get past the sunny shed."
-  screen = player.press("w")
-  expect screen.contains(refusal) and not screen.contains("═")
-  expect player.press(up + "w").contains("past the bird table is up. There's timber for 1 more.")
-  expect player.press(down + down + "w").contains("pond is up. There's timber for 0 more.")
-  expect player.press(up + "w").contains(refusal)
-  expect player.press(down + down + "w")
-    .contains("There's no timber left. Take another walkway down first.")
-}
-
-test "w has its own answer at the ends of the row" {
-  var player = Player.new()
-  expect player.press(up.repeat(each(2, 3)) + "w")
-    .contains("No cat needs to get past a garden at the end of the row.")
-}
-
-test "o answers your cat, wherever the cursor is" {
-  var player = Player.new()
-  expect player.wait(10).contains("1 00:06 Clem wants out. Who knows why?")
-  expect row(player.press(down + right + "o"), "C flap").starts_with("C flap  [ ][x]")
-  expect player.press("o").contains("already open")
-}
-
-test "the last day's demands are arrows under the timetable" {
-  var player = Player.new()
-  expect row(player.press("nnn"), "C asks").words().list() == ["C", "asks", "↓", "↕4", "↑↓", "↑↓↑↓"]
-}
-
-test "yesterday's arrows go when their hour comes round again" {
-  var player = Player.new()
-  expect row(player.wait(10), "C asks").starts_with("C asks  ↑")
-  expect row(player.press("n"), "C asks").starts_with("C asks     ")
 }
 
 test "c lists your cat's demands, and d shows the whole diary" {
@@ -223,35 +112,6 @@ test "the game can be won from the keyboard, and stops to say so" {
   expect player.press("n".repeat(10)).contains("Day 20  00:00 >")
 }
 
-test "the help fits on the screen, and time waits for it" {
-  var player = Player.new()
-  _ = player.press("?")
-  screen = player.wait(10)
-  expect screen.contains("00:00 paused") and screen.contains("Six cats")
-  expect screen.contains("timber for two.") and not screen.contains("┃")
-  expect screen.contains(
-    "u undoes your latest change, then the one before. It doesn't turn back time."
-  )
-}
-
-test "the help explains the rounds page, and the street's signs" {
-  var player = Player.new()
-  words = player.press("?").words().list().join(" ")
-  for phrase in [
-    "r shows all six rounds",
-    "the snags",
-    "↕4 is four in one hour",
-    "><> is a mealtime",
-  ] {
-    expect words.contains(phrase)
-  }
-}
-
-test "the help says that a cat that's shut out spoils peace" {
-  var player = Player.new()
-  expect player.press("?").words().list().join(" ").contains("no cat shut out for an hour")
-}
-
 test "a terminal that's too small says so, and time waits for a larger one" {
   var player = Player.new()
   player.session.resize(each((79, 24), (80, 23)))
@@ -272,27 +132,6 @@ test "no keys at any size make the view panic" (choices: List<u8>, columns: u8, 
 
   player.session.resize((columns, rows))
   expect player.screen().lines().size <= rows
-}
-
-test "a missed outing is marked where the cat wanted to be" {
-  var player = Player.new()
-  screen = player.press("n" + up + up + up + right)
-  expect row(screen, "6 grass").starts_with("6 grass ·  F! ")
-  expect screen.contains("The long grass at 01:00: Duchess missed a turn.")
-}
-
-test "a missed outing is marked even in a crowded slot" {
-  var player = Player.new()
-  screen = player.press(down + right.repeat(8) + "fn" + up + right)
-  expect slot(screen, "3 shed", 9) == "c+!" and slot(screen, "4 pond", 9) == "de!"
-  expect screen.contains("The sunny shed at 09:00: Eric missed a turn.")
-}
-
-test "the line under the timetable names both cats that missed a turn in one slot" {
-  var player = Player.new()
-  screen = player.press(up + up + "f" + right + "f" + down + "f" + left + "fn" + up + right)
-  expect slot(screen, "1 heap", 1) == "!! "
-  expect screen.contains("The compost heap at 01:00: Admiral and Biscuit missed a turn.")
 }
 
 test "r opens the rounds from any page, and r or Esc goes back to the street" {
