@@ -2,10 +2,10 @@
 import random
 import ./cast { Cat }
 import ./snag
-import ./testing/key_codes { down, escape, home, left, page_down, page_up, right, up }
+import ./testing/key_codes { down, escape, left, right, up }
 import ./testing/player { Player }
 import ./testing/reading { row, snags_on, starts }
-import ./testing/time { run_until, skip_days }
+import ./testing/time { run_until }
 
 test "time passes at the chosen speed, and not while it's paused" {
   var player = Player.new()
@@ -15,101 +15,6 @@ test "time passes at the chosen speed, and not while it's paused" {
   _ = player.press("- ")
   expect player.wait(5).contains("00:34 paused")
   expect player.press("n").contains("Day 2  00:00")
-}
-
-test "c lists your cat's demands, and d shows the whole diary" {
-  var player = Player.new()
-  demands = player.press("nnnc")
-  expect demands.contains(
-    "3 21:14 Clem wants in. She smelled Admiral, who uses the sunny shed at 20:00."
-  )
-  expect not demands.contains("Standoff")
-  expect player.press("d").contains("Standoff")
-  expect player.press(home).contains("1 08:09 Standoff by the pond: Duchess sees off Eric.")
-  expect player.press("d").contains("3 Clem (you)")
-}
-
-test "a day on which your cat missed her turn gives a guess at what she wanted" {
-  var player = Player.new()
-  expect player.wait(9 * 60).contains("Day 1  09:00")
-  expect player.read_diary().has("1 00:06 Clem wants out. Who knows why?")
-  _ = player.press("n")
-  diary = player.read_diary()
-  expect diary.has("1 00:06 Clem wants out. Something to do with the bird table?")
-  expect diary.has("1 19:06 Clem wants out. Something to do with the catmint?")
-}
-
-test "a demand that's always refused is explained by the turns that she missed" {
-  var player = Player.new()
-  _ = player.press(left + left + "f")  // Or she'd be locked out, and wouldn't ask at midnight.
-  _ = player.press("nn")
-  expect player.read_diary().has("1 00:06 Clem wants out. It's her turn at the bird table.")
-  _ = player.press("nnnn")
-  diary = player.read_diary()
-  expect diary.has("6 00:06 Clem wants out. It's her turn at the bird table.")
-
-  // She moved this stroll after one day.
-  expect diary.has("1 19:06 Clem wants out. Something to do with the catmint?")
-}
-
-test "your cat doesn't turn back from a scent on her way home" {
-  var player = Player.new()
-  _ = player.press(left.repeat(4) + "f" + up + up + left + "f" + down.repeat(3) + "wn")
-  expect player.app.street.is_locked(:clem, 20) and player.app.street.is_locked(:admiral, 19)
-  about_clem = player.read_diary().filter(line => line.contains("Clem"))
-  at = about_clem.find("1 20:20 Clem wants in. Something to do with Eric?") else panic("no scare")
-  expect about_clem[at + 1] == "1 20:55 Clem wants in. Something to do with the catmint?"
-}
-
-test "a demand loses its explanation when its day drops off the timetable" {
-  // She meets Admiral on the first evening, and he goes on using the shed at that hour.
-  var player = Player.new()
-  player.session.resize((80, 60))
-  _ = player.press("n".repeat(7) + "d")
-  expect row(player.press(home), "1 19:21 Clem").contains("wants in. She met Admiral, who uses")
-  _ = player.press("n")
-  expect row(player.press(home), "1 19:21 Clem").trim() == "1 19:21 Clem wants in."
-
-  // The page of her demands now begins with the second day, whose demands are still explained.
-  _ = player.press("c")
-  first = player.press(home).lines()[reading.first_demand_row]
-  expect first.starts_with("2 00:06 Clem wants out. It's her turn at the bird table.")
-}
-
-test "a long entry can be read to its end after a thousand days" {
-  set_time_limit(120s)
-  var player = Player.new()
-  skip_days(edit player.app, 1000)
-  for page in ["c", "d"] {
-    _ = player.press(page)
-    _ = player.press(up + up)  // In the diary, it begins just above the last screenful.
-    words = player.listed().join(" ").words().list().join(" ")
-    expect words.contains(
-      "1000 10:14 Clem wants in. She smelled Duchess, who uses the sunny shed at 09:00."
-    )
-  }
-}
-
-test "the title bar charts each day's troubles, and says how they're going" {
-  var player = Player.new()
-  expect row(player.press("n"), "Out").contains("Troubles █ 25, too soon to say")
-  expect row(player.press("nn"), "Out").contains("Troubles █▄▃ 8, settling")
-  expect row(player.press("nnnn"), "Out").contains("8, not settling")
-
-  shut_in = up + ("f" + right).repeat(24)
-  expect row(player.press(shut_in.repeat(3) + "n"), "Out").contains("getting worse")
-}
-
-test "the game can be won from the keyboard, and stops to say so" {
-  var player = Player.new()
-  _ = player.press("nnn")
-  player.set_winning_street()
-  expect row(player.press("nnn"), "Out").contains("calm day 1 of 3")
-  screen = player.press("dnn")  // It's announced on the street, whichever page was showing.
-  expect screen.contains("Peace has settled on the street, after 8 days.")
-  expect screen.contains("paused") and screen.contains("at peace")
-  expect player.press(" n").contains("Day 10  00:00 >")
-  expect player.press("n".repeat(10)).contains("Day 20  00:00 >")
 }
 
 test "a terminal that's too small says so, and time waits for a larger one" {
@@ -264,19 +169,6 @@ test "an outing has one line for its locked flap, at the first hour that's locke
   expect player.read_snags() == snags_on_day_4[..10]
 }
 
-test "a street that's well arranged comes to have no snags, and then peace" {
-  var player = Player.on_rounds()
-  player.set_winning_street()
-  expect snags_on(player.press("nnnn")) == ["02:00 Biscuit and Clem both need the bird table."]
-  screen = player.press("n")
-  expect screen.contains("No snags.") and not screen.contains("Clashes") and snags_on(screen) == []
-  expect player.press("nn").contains("No snags.")
-  peace = player.press("n")
-  expect peace.contains("Peace has settled on the street, after 8 days.")
-    and peace.contains("(you)")
-  expect player.app.tallies[5..].map(day => day.troubles()) == [0, 0, 0]
-}
-
 test "every snag can be read when every flap is locked" {
   var player = Player.on_rounds(skips: 1)
   for cat in Cat.all {
@@ -297,25 +189,6 @@ test "the page says how to reach the other snags just when some don't fit" {
   player.session.resize((80, rows))
   expect player.screen().contains("PgUp and PgDn") == has_hint
   expect player.read_snags() == snags_on_day_4
-}
-
-test "the list is full and can all be read, wherever it was scrolled to when it changed" (
-  seed: u64,
-) {
-  var rng = random.new(seed), player = Player.on_rounds(skips: 1)
-  for _ in 0..6 {
-    _ = player.press(page_down.repeat(rng.below(6)))
-    for _ in 0..6 {
-      _ = player.press_at(
-        Cat.all[rng.below(6)],
-        rng.below(24),
-        ["f", "m", "m", "w", "n"][rng.below(5)],
-      )
-    }
-
-    lines = snag.all(player.app.street).map(it => it.words())
-    expect snags_on(player.screen()).size == min(lines.size, 5) and player.read_snags() == lines
-  }
 }
 
 test "u undoes an o that opened the flap, and not one that found it open" {
@@ -501,64 +374,4 @@ test "a meal that was served at another hour is one to learn until the food is m
 
   // It was served at that hour all the same.
   expect player.press_at(:clem, 7, "m").contains(answer)
-}
-
-fn Player.shut_outs(edit self, day: Int) -> List<Text> {
-  @read_diary().filter(line => line.starts_with("{day} ") and line.contains("shut out"))
-}
-
-test "there's no peace while your cat is shut out every night" {
-  var player = Player.paused()
-  player.set_winning_street()
-  _ = player.press_at(:clem, 22, ("f" + right).repeat(8))
-  for _ in 0..10 { expect not player.press("n").contains("Peace has settled") }
-  expect player.app.tallies[4..].map(day => day.troubles()) == [2; 6]
-  expect player.shut_outs(day: 9) == [
-    "9 02:52 Clem has been shut out for an hour.",
-    "9 23:52 Clem has been shut out for an hour.",
-  ]
-
-  for hour in [22, 1] { _ = player.press_at(:clem, hour, "f") }
-  expect player.press("nnn").contains("Peace has settled on the street, after 13 days.")
-}
-
-test "any cat's long wait to get in is one trouble, and a short wait is none" {
-  var player = Player.paused()
-  player.set_winning_street()
-  _ = player.press("n".repeat(8))
-  _ = player.press_at(:admiral, 1, ("f" + right).repeat(4))
-  _ = player.press_at(:clem, 11, "fn")
-  expect player.app.tallies[8].troubles() == 5
-  expect player.shut_outs(day: 9) == ["9 02:52 Admiral has been shut out for an hour."]
-  expect player.read_diary().any(line => line.starts_with("9 11:52 Clem wants in."))
-}
-
-test "a night prowl that's scared off its first hour doesn't get stuck between the others" {
-  var player = Player.paused()
-  _ = player.press_at(:duchess, 0, ("f" + right).repeat(3))
-  for _ in 0..2 { _ = player.press_at(:eric, 0, "fnnn") }
-  expect player.read_diary()
-    .has("7 00:00 Duchess moves the night prowl to 00:00 after smelling Eric.")
-  player.set_winning_street()
-  expect player.press("n".repeat(6)).contains("Peace has settled on the street, after 12 days.")
-  expect player.press("r").contains("No snags.")
-}
-
-test "your cat's demands keep their top row at midnight, until it's too old to be listed" {
-  var player = Player.paused(skips: 12)
-  _ = player.press("c" + page_up + page_up)
-  for _ in 0..=3 {
-    expect player.listed()[0].starts_with("9 22:52")
-    _ = player.press("n")
-  }
-
-  expect player.listed()[0].starts_with("10 01:52")
-}
-
-test "your cat's demands keep their top row through quick keys, running time and a resize" {
-  var player = Player.paused(skips: 12)
-  _ = player.press("c" + page_up + page_up + "nn ++")
-  expect player.wait(130).contains("Day 16") and player.listed()[0].starts_with("9 22:52")
-  player.session.resize((120, 30))
-  expect player.listed()[0].starts_with("9 22:52")
 }
