@@ -11,6 +11,12 @@ test "time passes at the chosen speed, and not while it's paused" {
   expect player.press("n").contains("Day 2  00:00")
 }
 
+test "= speeds time up and - slows it down, as far as the fastest and the slowest" {
+  var player = Player.new()
+  for arrows in [">>", ">>>", ">>>"] { expect player.press("=").lines()[0].ends_with(" {arrows}") }
+  for arrows in [">>", ">", ">"] { expect player.press("-").lines()[0].ends_with(" {arrows}") }
+}
+
 test "a terminal that's too small says so, and time waits for a larger one" {
   var player = Player.new()
   player.session.resize(each((79, 24), (80, 23)))

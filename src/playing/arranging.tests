@@ -1,7 +1,8 @@
 // The keys that change the street: f, m, w and o.
-import ../testing/key_codes { down, right, up }
+import ../testing/key_codes { down, escape, left, right, up }
 import ../testing/player { Player }
 import ../testing/reading { row }
+import ../testing/time { run_until }
 
 test "f unlocks the flap at the cursor's hour, and the cat goes out" {
   var player = Player.new()
@@ -62,4 +63,22 @@ test "o answers your cat, wherever the cursor is" {
   expect player.wait(10).contains("1 00:06 Clem wants out. Who knows why?")
   expect row(player.press(down + right + "o"), "C flap").starts_with("C flap  [ ][x]")
   expect player.press("o").contains("already open")
+}
+
+test "o opens the flap for the hour that it is, even the day's last" {
+  var player = Player.paused()
+  run_until(edit player.app, day: 1, hour: 23, minute: 10)
+  _ = player.press("o")
+  expect player.answer() == "Clem's flap is open from 23:00 to 24:00 every day."
+  _ = player.press("o")
+  expect player.answer()
+    == "The flap is already open from 23:00 to 24:00. Clem just likes you to know."
+}
+
+test "these keys and the cursor's do nothing on the page of your cat's demands" {
+  var player = Player.paused(skips: 12)
+  screen = player.press("c")
+  for key in ["f", "m", "w", "o", left, right] { expect player.press(key) == screen }
+  _ = player.press(escape)
+  expect player.undo() == "Nothing to undo."
 }

@@ -1,6 +1,12 @@
 // The help page.
 import ../testing/player { Player }
 
+test "space leaves the opening help, and time runs" {
+  var player = Player.opening()
+  expect player.shows("Six cats") and player.press(" ").contains("3 Clem (you)")
+  expect player.wait(1).lines()[0].ends_with("00:01 >")
+}
+
 test "the help fits on the screen, and time waits for it" {
   var player = Player.new()
   _ = player.press("?")

@@ -23,6 +23,18 @@ test "a meal that's moved after it has been eaten takes a day longer to learn" {
   expect day_6.contains("meals to learn 0.") and row(day_6, "Eric").contains("><>shed==")
 }
 
+test "a meal that's moved to an hour already past is learned as served, and then as set" {
+  var player = Player.paused(skips: 3)
+  run_until(edit player.app, day: 4, hour: 16, minute: 30)
+  _ = player.press_at(:admiral, 15, "m")
+  expect player.answer() == "Admiral's supper is now at 15:00, but at 16:00 on day 4."
+  _ = player.press("nn")
+  expect player.read_diary().filter(line => line.contains("now expects")) == [
+    "5 00:00 Admiral now expects supper at 16:00.",
+    "6 00:00 Admiral now expects supper at 15:00.",
+  ]
+}
+
 test "a meal that was served at another hour is one to learn until the food is missed" {
   var player = Player.on_rounds(skips: 3)
   _ = player.press_at(:clem, 5, "m" + (right + "f").repeat(13))
@@ -57,6 +69,18 @@ test "an undo that comes a minute before the moved meal leaves nothing to learn"
   run_until(edit player.app, day: 4, hour: 4, minute: 59)
   expect player.undo() == "Undone. Eric's breakfast is now at 07:00."
   expect player.shows("Clashes 8, locked flaps 3, meals to learn 0.")
+}
+
+test "a meal that's moved and undone after it was eaten at the old hour leaves nothing to learn" {
+  var player = Player.on_rounds(skips: 3)
+  run_until(edit player.app, day: 4, hour: 12)
+  _ = player.press_at(:eric, 5, "m")
+  expect player.answer() == "Eric's breakfast is now at 05:00, but at 07:00 on day 4."
+  expect player.shows("Clashes 6, locked flaps 3, meals to learn 1.")
+  expect player.undo() == "Undone. Eric's breakfast is now at 07:00."
+  screen = player.screen()
+  expect screen.contains("Clashes 8, locked flaps 3, meals to learn 0.")
+  expect starts(screen, :eric) == [0, 10, 18] and row(screen, "Eric").contains("shed==")
 }
 
 test "a cat learns the hour of a meal that it ate before the undo" {

@@ -42,6 +42,16 @@ test "a street that's well arranged comes to have no snags, and then peace" {
   expect player.app.tallies[5..].map(day => day.troubles()) == [0, 0, 0]
 }
 
+test "peace that's lost can be won back, and is announced again" {
+  var player = Player.paused()
+  player.set_winning_street()
+  expect player.press("n".repeat(8)).contains("at peace")
+  expect row(player.press_at(:admiral, 0, "f" + right + "fn"), "Out").ends_with(" 1, getting worse")
+  expect row(player.press("uunn"), "Out").ends_with(" 0, calm day 2 of 3")
+  _ = player.press("n")
+  expect player.answer() == "Peace has settled on the street, after 12 days. Space lets them go on."
+}
+
 test "there's no peace while your cat is shut out every night" {
   var player = Player.paused()
   player.set_winning_street()

@@ -40,7 +40,18 @@ test "your cat's demands keep their top row through quick keys, running time and
   expect player.listed()[0].starts_with("9 22:52")
 }
 
-test "the list is full and can all be read, wherever it was scrolled to when it changed" (
+test "the snags stay scrolled as they change, and begin at the top when their page is opened" {
+  var player = Player.on_rounds(skips: 3)
+  expect snags_on(player.press(page_down))[0]
+    == "10:00 Clem and Eric both need the sunny shed and the pond."
+  expect snags_on(player.press_at(:duchess, 0, "w"))[0]
+    == "10:00 Clem and Eric both need the sunny shed."
+  _ = player.press("r")
+  expect snags_on(player.press("r"))[0]
+    == "00:00 Duchess and Eric both need the pond and the catmint."
+}
+
+test "the list of snags is full and can all be read, wherever it was scrolled to when it changed" (
   seed: u64,
 ) {
   var rng = random.new(seed), player = Player.on_rounds(skips: 1)

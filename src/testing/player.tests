@@ -9,10 +9,13 @@ import ./winning
 
 pub type Player { pub app: App, pub session: ui.Session }
 
+// A new game as it opens, on the help.
+pub fn Player.opening() -> Player { Player { app: App.new(), session: ui.Session.new((80, 24)) } }
+
 // A new game on the street page, with time running.
 pub fn Player.new() -> Player {
-  var player = Player { app: App.new(), session: ui.Session.new((80, 24)) }
-  _ = player.press(enter)  // This leaves the help.
+  var player = Player.opening()
+  _ = player.press(enter)
   player
 }
 
