@@ -3,7 +3,6 @@ import ./cast { Cat, Garden, Meal, your_cat }
 import ./change { Change, is_under_a_cat, settings, undone }
 import ./clock { Hour, hour_text }
 import ./peace { Tally }
-import ./plan
 import ./street { Street, WalkwayProblem }
 import ./timetable { Timetable }
 
@@ -47,15 +46,7 @@ spec fn keeps_any_change(before: App, after: App) -> Bool {
 pub fn App.new() -> App { App { street: Street.new() } }
 
 fn App.pass_minute(edit self) {
-  // A meal that isn't still to be learned stays so, and the cat keeps expecting it at that hour.
-  claim every cat: Cat {
-    every meal: Meal {
-      if not plan.is_to_learn(old @street, cat, meal) {
-        not plan.is_to_learn(@street, cat, meal)
-          and @street.round(cat).mealtime(meal) == (old @street).round(cat).mealtime(meal)
-      }
-    }
-  }
+  claim street.learned_meals_stay_so(old @street, @street)
 
   @street.tick()
   @timetable.observe(@street)

@@ -1,5 +1,6 @@
 import random
 import ./cast { Outing }
+import ./plan
 import ./testing/time { pass, run_until }
 import ./testing/winning
 
@@ -266,7 +267,7 @@ test "a cat learns no mealtime but the one that the answer to m or u gave" (
     var left_alone = copy app
     left_alone.skip_to_tomorrow()
     learned = left_alone.street.round(cat).mealtime(meal)
-    if not plan.is_to_learn(app.street, cat, meal) {
+    if not app.street.is_to_learn(cat, meal) {
       expect learned == app.street.round(cat).mealtime(meal)
     }
 

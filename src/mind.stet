@@ -131,7 +131,7 @@ pub fn Mind.sleep_on_it(edit self) -> List<Shift> {
 
   var shifts = List<Shift>(), round = @round
   for outing in Outing.all {
-    if outing.follows is some(meal) and @surprising(meal) is some(serving) {
+    if outing.follows is some(meal) and @eaten_at_new_hour(meal) is some(serving) {
       round.mealtimes[Int(meal)] = serving.hour
       round.delays[Int(outing)] = 0
       shifts.push(:mealtime(serving))
@@ -154,7 +154,7 @@ fn Mind.encounters_today(self) -> List<Encounter> {
 }
 
 // Today's meal, if the cat ate it and it wasn't served at the hour that the cat expected.
-pub fn Mind.surprising(self, meal: Meal) -> Serving? {
+pub fn Mind.eaten_at_new_hour(self, meal: Meal) -> Serving? {
   claim if result is some(serving) {
     serving.meal == meal and serving.hour != @round.mealtime(meal) and @today.has(:meal(serving))
   }

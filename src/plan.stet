@@ -1,5 +1,5 @@
-// The outings that the player plans with. They're the cats' own, except after a meal that has been
-// moved, where they're what the move will lead to.
+// The outings that the player plans with. They're the cats' own, except after a meal that's still
+// to be learned (see learning.stet), where they're what that will lead to.
 import ./cast { Cat, Garden, Meal, Outing }
 import ./round { outing_hours }
 import ./street { Street }
@@ -7,24 +7,24 @@ import ./street { Street }
 // One cat's outing, as the rounds page shows it.
 pub data Trip { cat: Cat, outing: Outing, start: Int, is_to_learn: Bool }
 
-// Whether the meal is set for another hour than the cat expects, or today's may teach it another.
-pub fn is_to_learn(street: Street, cat: Cat, meal: Meal) -> Bool {
-  street.mealtime(cat, meal) != street.round(cat).mealtime(meal) or street.is_surprise(cat, meal)
+// The trip is marked just when this meal is still to be learned, and is then an hour after it.
+spec fn follows_meal(shown: Trip, street: Street, meal: Meal) -> Bool {
+  set = street.houses[Int(shown.cat)].mealtimes[Int(meal)]
+  expected = street.round(shown.cat).mealtimes[Int(meal)]
+  shown.is_to_learn == (set != expected or street.may_teach_new_hour(shown.cat, meal))
+    and if shown.is_to_learn { shown.start == set + 1 }
 }
 
 pub fn trip(street: Street, cat: Cat, outing: Outing) -> Trip {
   claim result.cat == cat and result.outing == outing
   claim if not result.is_to_learn { result.start == street.round(cat).start(outing) }
+  claim match outing {
+    :night => not result.is_to_learn
+    :morning => follows_meal(result, street, :breakfast)
+    :evening => follows_meal(result, street, :supper)
+  }
 
-  // Breakfast comes before the second outing, and supper before the third.
-  spec set = street.houses[Int(cat)].mealtimes
-  spec expected = street.round(cat).mealtimes
-  spec at = Int(outing) - 1
-  claim result.is_to_learn
-    == (outing != :night and (set[at] != expected[at] or street.is_surprise(cat, Meal.all[at])))
-  claim if result.is_to_learn { result.start == set[at] + 1 }
-
-  if outing.follows is some(meal) and is_to_learn(street, cat, meal) {
+  if outing.follows is some(meal) and street.is_to_learn(cat, meal) {
     Trip { cat, outing, start: street.mealtime(cat, meal) + 1, is_to_learn: true }
   } else {
     Trip { cat, outing, start: street.round(cat).start(outing), is_to_learn: false }

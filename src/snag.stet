@@ -50,11 +50,11 @@ spec fn shuts_nobody_in_or_out(street: Street) -> Bool {
   }
 }
 
-spec fn surprises_nobody(street: Street) -> Bool {
+spec fn leaves_nothing_to_learn(street: Street) -> Bool {
   every cat: Cat {
     every meal: Meal {
       street.houses[Int(cat)].mealtimes[Int(meal)] == street.round(cat).mealtimes[Int(meal)]
-        and not street.is_surprise(cat, meal)
+        and not street.may_teach_new_hour(cat, meal)
     }
   }
 }
@@ -62,7 +62,9 @@ spec fn surprises_nobody(street: Street) -> Bool {
 // By hour, then clashes, flaps and meals, and then by house.
 pub fn all(street: Street) -> List<Snag> {
   claim result.is_empty()
-    == (keeps_cats_apart(street) and shuts_nobody_in_or_out(street) and surprises_nobody(street))
+    == (keeps_cats_apart(street)
+      and shuts_nobody_in_or_out(street)
+      and leaves_nothing_to_learn(street))
 
   (clashes(street) + locked_flaps(street) + meals_to_learn(street)).sorted_by(snag => snag.hour)
 }
@@ -116,13 +118,13 @@ fn locked_flap(street: Street, cat: Cat, outing: Outing) -> Snag? {
 }
 
 fn meals_to_learn(street: Street) -> List<Snag> {
-  claim result.is_empty() == surprises_nobody(street)
+  claim result.is_empty() == leaves_nothing_to_learn(street)
 
   Cat.all.flat_map(cat => Meal.all.filter_map(meal => meal_to_learn(street, cat, meal)))
 }
 
 fn meal_to_learn(street: Street, cat: Cat, meal: Meal) -> Snag? {
-  if not plan.is_to_learn(street, cat, meal) { return none }
+  if not street.is_to_learn(cat, meal) { return none }
   Snag { hour: street.mealtime(cat, meal), cat, cause: :meal_to_learn(meal) }
 }
 

@@ -7,7 +7,7 @@ import ./mind { Encounter, Experience, Mind, Serving }
 import ./round { Round }
 import ./scent { Marks }
 
-part rules
+part learning, rules
 
 // How long a cat takes to cross a garden, and how long it sits at a flap before it uses it.
 const minutes_per_garden = 5
@@ -109,21 +109,6 @@ pub fn Street.toggle_flap(edit self, cat: Cat, hour: Hour) {
 
 // The hour that's set for a meal, whatever the cat expects.
 pub fn Street.mealtime(self, cat: Cat, meal: Meal) -> Hour { @houses[Int(cat)].mealtime(meal) }
-
-// The hour at which today's meal was served, or will be if it's left as it's set. One that's
-// overdue comes in the next minute, which may be in the next hour.
-pub fn Street.serving_hour(self, cat: Cat, meal: Meal) -> Hour {
-  @houses[Int(cat)].served_at[Int(meal)] else max(@mealtime(cat, meal), hour_of(@now + 1))
-}
-
-// Whether today's meal is at another hour than the cat expects, and the cat has eaten it or still
-// may. If so, it learns that hour, whichever is set by then.
-pub fn Street.is_surprise(self, cat: Cat, meal: Meal) -> Bool {
-  (house, expected) = (@houses[Int(cat)], @round(cat).mealtime(meal))
-  if not house.is_served(meal) and @serving_hour(cat, meal) != expected { return true }
-  if house.bowl is some(it) and it.meal == meal and it.hour != expected { return true }
-  @minds[Int(cat)].surprising(meal) is not none
-}
 
 // Returns false if the household won't serve that meal at that hour.
 pub fn Street.move_meal(edit self, cat: Cat, meal: Meal, hour: Hour) -> Bool {
