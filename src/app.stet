@@ -1,9 +1,10 @@
 // The state of the interface, and what the player can do to it.
-import ./cast { Cat, Garden, Meal, your_cat }
+import ./answers
+import ./cast { Cat, Meal, your_cat }
 import ./change { Change, is_under_a_cat, settings, undone }
-import ./clock { Hour, hour_text }
+import ./clock { Hour }
 import ./peace { Tally }
-import ./street { Street, WalkwayProblem }
+import ./street { Street }
 import ./timetable { Timetable }
 
 // `minutes` is how many pass on each beat of the screen's timer.
@@ -25,8 +26,8 @@ pub type App {
   // The cursor is on this cat's house and garden, at this hour.
   pub readonly cat: Cat = your_cat,
   pub readonly hour: Hour = 0,
-  // It's shown in place of what the cursor is on. Time may pass, so its words have to stay true.
-  pub readonly notice: Text? = none,
+  // The answer to the latest key, which is shown in place of what the cursor is on.
+  pub readonly answer: Text? = none,
   changes: List<Change> = [],  // Those that haven't been undone, oldest first.
 }
   claim @timetable.now == @street.now
@@ -59,7 +60,7 @@ fn App.finish_day(edit self) {
   @tallies.push(peace.tally(@street.diary, day))
   if peace.outlook(@tallies) == :peace and not was_at_peace {
     (@page, @is_paused) = (:street, true)
-    @notice = "Peace has settled on the street, after {day} days. Space lets them go on."
+    @answer = answers.peace(days: day)
   }
 }
 
@@ -77,20 +78,20 @@ pub fn App.turn_to(edit self, page: Page) {
   @page = if page == @page { :street } else { page }
 }
 
-pub fn App.toggle_pause(edit self) { (@is_paused, @notice) = (not @is_paused, none) }
+pub fn App.toggle_pause(edit self) { (@is_paused, @answer) = (not @is_paused, none) }
 
 pub fn App.change_speed(edit self, by: Int) {
   if Speed.all.get(Int(@speed) + by) is some(speed) { @speed = speed }
 }
 
 pub fn App.skip_to_tomorrow(edit self) {
-  @notice = none
+  @answer = none
   for _ in clock.minute_of_day(@street.now)..clock.minutes_per_day { @pass_minute() }
 }
 
 // The cursor goes round at the edges.
 pub fn App.move_cursor(edit self, houses: Int, hours: Int) {
-  @notice = none
+  @answer = none
   @cat = Cat.all[(Int(@cat) + houses).floor_mod(Cat.all.size)]
   @hour = (@hour + hours).floor_mod(clock.hours_per_day)
 }
@@ -98,12 +99,7 @@ pub fn App.move_cursor(edit self, houses: Int, hours: Int) {
 pub fn App.toggle_flap(edit self) {
   @street.toggle_flap(@cat, @hour)
   @changes.push(:flap(@cat, @hour))
-  @notice = flap_words(@street, @cat, @hour)
-}
-
-fn flap_words(street: Street, cat: Cat, hour: Hour) -> Text {
-  state = if street.is_locked(cat, hour) { "locked" } else { "open" }
-  "{cat.title}'s flap is {state} from {hour_text(hour)} to {hour_text(hour + 1)} every day."
+  @answer = answers.flap(@street, @cat, @hour)
 }
 
 // Breakfast and supper have no hour in common, so the cursor's hour says which is meant.
@@ -114,57 +110,32 @@ pub fn App.move_meal(edit self) {
     from = @street.mealtime(@cat, meal)
     if @street.move_meal(@cat, meal, @hour) {
       if from != @hour { @changes.push(:meal(@cat, meal, from)) }
-      @notice = meal_words(@street, @cat, meal)
+      @answer = answers.mealtime(@street, @cat, meal)
       return
     }
   }
 
-  hours =
-    Meal.all.map(meal => "{meal.name} from {hour_text(meal.earliest)} to {hour_text(meal.latest)}")
-  @notice = "They'll serve {hours.join(", and ")}."
-}
-
-// It names the day, since the answer may still be showing tomorrow.
-fn meal_words(street: Street, cat: Cat, meal: Meal) -> Text {
-  (set, served) = (street.mealtime(cat, meal), street.serving_hour(cat, meal))
-  setting = "{cat.title}'s {meal.name} is now at {hour_text(set)}"
-  if served == set { return "{setting}." }
-  "{setting}, but at {hour_text(served)} on day {clock.day_of(street.now)}."
+  @answer = answers.mealtime_refused()
 }
 
 pub fn App.toggle_walkway(edit self) {
   garden = @cat.home
   @street.toggle_walkway(garden) catch problem {
-    @notice = refusal_words(problem, garden)
+    @answer = answers.walkway_refused(problem, garden)
     return
   }
 
   @changes.push(:walkway(@cat))
-  @notice = walkway_words(@street, garden)
-}
-
-fn walkway_words(street: Street, garden: Garden) -> Text {
-  state = if street.has_walkway(garden) { "is up" } else { "is down" }
-  "The walkway past the {garden.title} {state}. There's timber for {street.spare_walkways()} more."
-}
-
-fn refusal_words(problem: WalkwayProblem, garden: Garden) -> Text {
-  match problem {
-    :leads_nowhere => "No cat needs to get past a garden at the end of the row."
-    :never_crossed => "No cat needs to get past the {garden.title}."
-    :no_timber => "There's no timber left. Take another walkway down first."
-    :cat_on_it => "There was a cat on that walkway. Try again once it has gone by."
-  }
+  @answer = answers.walkway(@street, garden)
 }
 
 // Unlocks your own flap for this hour, wherever the cursor is.
-pub fn App.answer_cat(edit self) {
+pub fn App.open_for_your_cat(edit self) {
   (@cat, @hour) = (your_cat, clock.hour_of(@street.now))
   if @street.is_locked(@cat, @hour) {
     @toggle_flap()
   } else {
-    hours = "from {hour_text(@hour)} to {hour_text(@hour + 1)}"
-    @notice = "The flap is already open {hours}. {your_cat.title} just likes you to know."
+    @answer = answers.already_open(@hour)
   }
 }
 
@@ -186,34 +157,30 @@ pub fn App.undo(edit self) {
   claim every cat: Cat { @street.round(cat) == (old @street).round(cat) }
 
   latest = @changes.last() else {
-    @notice = "Nothing to undo."
+    @answer = answers.nothing_to_undo
     return
   }
 
-  words = match latest {
+  match latest {
     :flap(cat, hour) => {
       (@cat, @hour) = (cat, hour)
       @street.toggle_flap(cat, hour)
-      flap_words(@street, cat, hour)
     }
     :meal(cat, meal, from) => {
       (@cat, @hour) = (cat, from)
       if not @street.move_meal(cat, meal, from) { panic("the meal was at that hour before") }
-      meal_words(@street, cat, meal)
     }
     :walkway(cat) => {
       @cat = cat
 
       // If a cat is on it, the change is kept for the next try.
       @street.toggle_walkway(cat.home) catch problem {
-        @notice = refusal_words(problem, cat.home)
+        @answer = answers.walkway_refused(problem, cat.home)
         return
       }
-
-      walkway_words(@street, cat.home)
     }
   }
 
   _ = @changes.pop()
-  @notice = "Undone. {words}"
+  @answer = answers.undone(@street, latest)
 }

@@ -1,5 +1,6 @@
 import random
 import ./cast { Outing }
+import ./clock { hour_text }
 import ./plan
 import ./testing/time { pass, run_until }
 import ./testing/winning
@@ -50,7 +51,7 @@ fn nearly_at_peace() -> App {
   app
 }
 
-fn App.says(self, words: Str) -> Bool { @notice is some(notice) and notice.contains(words) }
+fn App.says(self, words: Str) -> Bool { @answer is some(answer) and answer.contains(words) }
 
 test "peace isn't still announced after a day of trouble" {
   var app = nearly_at_peace()
@@ -65,7 +66,7 @@ test "peace isn't still announced after a day of trouble" {
 test "a flap that has since locked for the night isn't said to be open" {
   var app = App.new()
   run_until(edit app, day: 1, hour: 21)
-  app.answer_cat()
+  app.open_for_your_cat()
   run_until(edit app, day: 1, hour: 22)
   expect app.street.is_locked(:clem, 22) and not app.says("flap is already open.")
 }
@@ -88,15 +89,15 @@ fn serving_hour_left_alone(take street: Street, cat: Cat, meal: Meal) -> Hour {
   }
 }
 
-// Everything that a notice could truly say at this moment. `earlier` is the street as it was when
-// the notice was given.
-fn true_notices(app: App, earlier: Street) -> List<Text> {
+// Everything that an answer could truly say at this moment. `earlier` is the street as it was when
+// the answer was given.
+fn true_answers(app: App, earlier: Street) -> List<Text> {
   (street, cat, garden) = (app.street, app.cat, app.cat.home)
   (from, to) = (hour_text(app.hour), hour_text(app.hour + 1))
   flap = if street.is_locked(cat, app.hour) { "locked" } else { "open" }
   walkway = if street.has_walkway(garden) { "up" } else { "down" }
   spare = street.spare_walkways()
-  var notices: List<Text> = [
+  var truths: List<Text> = [
     "{cat.title}'s flap is {flap} from {from} to {to} every day.",
     "The walkway past the {garden.title} is {walkway}. There's timber for {spare} more.",
   ]
@@ -105,47 +106,47 @@ fn true_notices(app: App, earlier: Street) -> List<Text> {
     served = serving_hour_left_alone(earlier, cat, meal)
     day = clock.day_of(earlier.now)
     warning = if served == hour { "" } else { ", but at {hour_text(served)} on day {day}" }
-    notices.push("{cat.title}'s {meal.name} is now at {hour_text(hour)}{warning}.")
+    truths.push("{cat.title}'s {meal.name} is now at {hour_text(hour)}{warning}.")
   }
 
-  notices += notices.map(setting => "Undone. {setting}")
-  notices.push("They'll serve breakfast from 05:00 to 10:00, and supper from 15:00 to 19:00.")
-  notices.push("No cat needs to get past a garden at the end of the row.")
-  if app.changes.is_empty() { notices.push("Nothing to undo.") }
-  if garden == :shed { notices.push("No cat needs to get past the sunny shed.") }
+  truths += truths.map(setting => "Undone. {setting}")
+  truths.push("They'll serve breakfast from 05:00 to 10:00, and supper from 15:00 to 19:00.")
+  truths.push("No cat needs to get past a garden at the end of the row.")
+  if app.changes.is_empty() { truths.push("Nothing to undo.") }
+  if garden == :shed { truths.push("No cat needs to get past the sunny shed.") }
   if spare == 0 {
-    notices.push("There's no timber left. Take another walkway down first.")
+    truths.push("There's no timber left. Take another walkway down first.")
   }
 
   if street.has_walkway(garden) {
-    notices.push("There was a cat on that walkway. Try again once it has gone by.")
+    truths.push("There was a cat on that walkway. Try again once it has gone by.")
   }
 
   if not street.is_locked(:clem, app.hour) {
-    notices.push("The flap is already open from {from} to {to}. Clem just likes you to know.")
+    truths.push("The flap is already open from {from} to {to}. Clem just likes you to know.")
   }
 
   if peace.outlook(app.tallies) == :peace {
     days = app.tallies.size
-    notices.push("Peace has settled on the street, after {days} days. Space lets them go on.")
+    truths.push("Peace has settled on the street, after {days} days. Space lets them go on.")
   }
 
-  notices
+  truths
 }
 
-test "a notice is true for as long as it's shown" (is_calm: Bool, seed: u64) {
+test "an answer is true for as long as it's shown" (is_calm: Bool, seed: u64) {
   var rng = random.new(seed), app = if is_calm { nearly_at_peace() } else { App.new() }
   app.turn_to(:street)
   app.change_speed(1)
   var earlier = copy app.street
   for _ in 0..60 {
-    shown = copy app.notice
+    shown = copy app.answer
     match rng.below(11) {
       0 | 1 => app.move_cursor(houses: rng.below(6), hours: rng.below(24))
       2 => app.toggle_flap()
       3 => app.move_meal()
       4 => app.toggle_walkway()
-      5 => app.answer_cat()
+      5 => app.open_for_your_cat()
       6 => app.toggle_pause()
       7 => app.skip_to_tomorrow()
       8 => app.undo()
@@ -154,8 +155,8 @@ test "a notice is true for as long as it's shown" (is_calm: Bool, seed: u64) {
       }
     }
 
-    if app.notice != shown { earlier = app.street }
-    if app.notice is some(notice) { expect true_notices(app, earlier).has(notice) }
+    if app.answer != shown { earlier = app.street }
+    if app.answer is some(answer) { expect true_answers(app, earlier).has(answer) }
   }
 }
 
@@ -175,7 +176,7 @@ fn App.check_undo(edit self, edit earlier: List<Snapshot>) {
   expect @street.diary == before.street.diary and @timetable == before.timetable
   expect Cat.all.all(cat => @street.round(cat) == before.street.round(cat))
   wanted = earlier.last() else {
-    expect self == App { ..before, notice: "Nothing to undo." }
+    expect self == App { ..before, answer: "Nothing to undo." }
     return
   }
 
@@ -196,7 +197,7 @@ test "each undo puts the street as it was before a change, back to the start" (s
       0 => app.toggle_flap()
       1 | 2 => app.move_meal()
       3 | 4 => app.toggle_walkway()
-      5 => app.answer_cat()
+      5 => app.open_for_your_cat()
       6 | 7 => pass(edit app, minutes: rng.below(300))
       else => {
         app.check_undo(edit earlier)

@@ -25,7 +25,7 @@ pub fn rounds(app: App) {
     for at, cat in Cat.all { draw_cat(edit frame, app, cat, row: 1 + at * rows_per_cat) }
 
     last_row = frame.rows - 1
-    frame.put(0, last_row, walkway_words(app.street), palette.timber)
+    frame.put(0, last_row, walkway_list(app.street), palette.timber)
     frame.put(column_of(hours_per_day) - legend.size, last_row, legend, palette.faint)
   })
 }
@@ -71,7 +71,7 @@ fn flap_run(street: Street, cat: Cat, hour: Hour) -> Run {
   }
 }
 
-fn walkway_words(street: Street) -> Text {
+fn walkway_list(street: Street) -> Text {
   names = Garden.all.filter(garden => street.has_walkway(garden)).map(garden => garden.title)
   "Walkways: {if names.is_empty() { "none" } else { names.join(", ") }}"
 }

@@ -95,7 +95,7 @@ fn rounds_page(edit app: App) {
   house_keys(edit app)
 }
 
-fn answer_line(app: App) { ui.label(app.notice else chart.cursor_words(app)) }
+fn answer_line(app: App) { ui.label(app.answer else chart.cursor_words(app)) }
 
 // The street and the rounds have the same cursor, and the same keys to arrange things with.
 fn house_keys(edit app: App) {
@@ -144,7 +144,7 @@ fn arranging_keys(edit app: App) {
   if ui.is_pressed(:char('f')) { app.toggle_flap() }
   if ui.is_pressed(:char('m')) { app.move_meal() }
   if ui.is_pressed(:char('w')) { app.toggle_walkway() }
-  if ui.is_pressed(:char('o')) { app.answer_cat() }
+  if ui.is_pressed(:char('o')) { app.open_for_your_cat() }
   if ui.is_pressed(:char('u')) { app.undo() }
 }
 
