@@ -32,21 +32,14 @@ pub type App {
 }
   claim @timetable.now == @street.now
   claim change.lead_back_to_start(settings(@street), @changes)
-  claim every method except [undo] { keeps_any_change(old self, self) }
-
-// Either the settings and the list of changes are as they were, or the list has one more change,
-// and undoing that would put every setting back.
-spec fn keeps_any_change(before: App, after: App) -> Bool {
-  (was, now) = (settings(before.street), settings(after.street))
-  if now == was { return after.changes == before.changes }
-  after.changes.last() is some(latest)
-    and after.changes == before.changes + [latest]
-    and undone(now, latest) == was
-}
+  claim every method except [undo] {
+    change.keeps_any_change(settings(old @street), old @changes, settings(@street), @changes)
+  }
 
 pub fn App.new() -> App { App { street: Street.new() } }
 
 fn App.pass_minute(edit self) {
+  // learning.stet has this claim, beside the rule.
   claim street.learned_meals_stay_so(old @street, @street)
 
   @street.tick()
@@ -139,8 +132,7 @@ pub fn App.open_for_your_cat(edit self) {
   }
 }
 
-// Takes back the latest change, and puts the cursor on it. Only the setting goes back: a cat keeps
-// whatever it has learned since.
+// Takes back the latest change, and puts the cursor on it.
 pub fn App.undo(edit self) {
   spec was = settings(old @street)
   claim if (old @changes).last() is some(it) and not is_under_a_cat(old @street, it) {
@@ -161,24 +153,12 @@ pub fn App.undo(edit self) {
     return
   }
 
-  match latest {
-    :flap(cat, hour) => {
-      (@cat, @hour) = (cat, hour)
-      @street.toggle_flap(cat, hour)
-    }
-    :meal(cat, meal, from) => {
-      (@cat, @hour) = (cat, from)
-      if not @street.move_meal(cat, meal, from) { panic("the meal was at that hour before") }
-    }
-    :walkway(cat) => {
-      @cat = cat
+  (@cat, @hour) = (latest.cat(), latest.hour() else @hour)
 
-      // If a cat is on it, the change is kept for the next try.
-      @street.toggle_walkway(cat.home) catch problem {
-        @answer = answers.walkway_refused(problem, cat.home)
-        return
-      }
-    }
+  // If a cat is on the walkway, the change is kept for the next try.
+  latest.take_back(edit @street) catch problem {
+    @answer = answers.walkway_refused(problem, @cat.home)
+    return
   }
 
   _ = @changes.pop()

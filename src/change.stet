@@ -1,10 +1,38 @@
-// The changes that the player makes, as they're kept for undoing, and what undoing them means.
+// The changes that the player makes, how each is undone, and what the claims about undoing mean.
 import ./cast { Cat, Meal }
 import ./clock { Hour }
 import ./street { Street }
 
 // Each is at one cat's house. A flap or a walkway has only two states, so toggling it undoes it.
 pub type Change = flap(Cat, Hour) | meal(Cat, Meal, from: Hour) | walkway(Cat)
+
+pub fn Change.cat(self) -> Cat {
+  match self {
+    :flap(cat, _) | :meal(cat, _, _) | :walkway(cat) => cat
+  }
+}
+
+// The flap's hour, or the one that the meal was moved from. A walkway has none.
+pub fn Change.hour(self) -> Hour? {
+  match self {
+    :flap(_, hour) | :meal(_, _, hour) => hour
+    :walkway(_) => none
+  }
+}
+
+// Only the setting goes back: a cat keeps whatever it has learned since. This fails, and alters
+// nothing, if it would take a walkway from under a cat.
+pub fn Change.take_back(self, edit street: Street) {
+  match self {
+    :flap(cat, hour) => street.toggle_flap(cat, hour)
+    :meal(cat, meal, from) => if not street.move_meal(cat, meal, from) {
+      panic("the meal was at that hour before")
+    }
+    :walkway(cat) => street.toggle_walkway(cat.home)
+  }
+}
+
+// The rest is for the claims on App, and isn't built into the game.
 
 // All that the player can set.
 pub spec data Settings {
@@ -49,6 +77,13 @@ pub spec fn undone(now: Settings, change: Change) -> Settings {
   }
 
   was
+}
+
+// Either the settings and the list of changes are as they were, or the list has one more change,
+// and undoing that would put every setting back.
+pub spec fn keeps_any_change(was: Settings, had: [Change], now: Settings, has: [Change]) -> Bool {
+  if now == was { return has == had }
+  has.last() is some(latest) and has == had + [latest] and undone(now, latest) == was
 }
 
 // The street would accept this change being taken back, if no cat were in the way.
