@@ -9,39 +9,54 @@ import ./demand
 import ./diary { Entry }
 import ./palette
 
-// As many of the newest entries as there's room to show whole.
-pub fn latest(app: App) {
-  ui.with_size((columns, rows) => {
-    var entries = app.street.diary.last_items(rows)
-    while entries.sum(entry => rows_of(app, entry, columns).size) > rows { entries = entries[1..] }
-    for entry in entries { line(app, entry) }
-  })
-}
+const scroll_bar_width = 1
 
-pub fn whole_diary(app: App) {
-  entries = app.street.diary
-  ui.scroll_list("diary", entries.size, follows_end: true, index => line(app, entries[index]))
-}
-
-// The minute of a demand, which no other shares, and which of its rows this is.
+// The minute of a row's entry, and which of the entry's rows it is. No two demands share a minute.
 type Position = (Minute, Size)
 
 data Row { position: Position, runs: List<Run> }
 
+// As many of the newest entries as there's room to show whole.
+pub fn latest(app: App) {
+  ui.with_size((columns, height) => {
+    var shown = List<Row>()
+    for entry in reverse app.street.diary.last_items(height) {
+      rows = rows_of(app, entry, columns)
+      if rows.size + shown.size > height { break }
+      shown = rows + shown
+    }
+
+    for row in shown { row.draw() }
+  })
+}
+
+// Each item of the list is an entry, so that only those that are showing are laid out.
+pub fn whole_diary(app: App) {
+  entries = app.street.diary
+  ui.with_size((columns, _) => {
+    ui.scroll_list("diary", entries.size, follows_end: true, index => {
+      for row in rows_of(app, entries[index], columns - scroll_bar_width) { row.draw() }
+    })
+  })
+}
+
 // Your cat's demands on the days that the timetable covers. Each item of the list is a single row,
 // because the list can only say which items are showing, and not which of an item's rows.
 pub fn demands(app: App) {
-  today = day_of(app.street.now)
-  first_day = today - app.timetable.days_watched()
-  asked = diary.since(app.street.diary, first_day).filter(entry => entry.event is :asked(_))
+  covered = diary.since(app.street.diary, app.timetable.first_day())
+  asked = covered.filter(entry => entry.event is :asked(_))
   ui.with_size((columns, _) => {
-    // The scroll bar has a column.
-    rows = asked.flat_map(entry => rows_of(app, entry, columns - 1))
-    keep_place("demands", rows, has_moved: ui.has_changed("layout", "{today} {columns}"))
-    ui.scroll_list("demands", rows.size, follows_end: true, index => {
-      ui.styled_text(rows[index].runs, wraps: false)
-    })
+    rows = asked.flat_map(entry => rows_of(app, entry, columns - scroll_bar_width))
+    keep_place("demands", rows, has_moved: may_have_moved_rows(day_of(app.street.now), columns))
+    ui.scroll_list("demands", rows.size, follows_end: true, index => rows[index].draw())
   })
+}
+
+// Whether a demand's rows may be elsewhere in the list than when it was last drawn. At midnight the
+// oldest day may drop off, and explanations change and may take other rows. At a new width, entries
+// wrap differently. Nothing else moves a row, since new demands go at the end.
+fn may_have_moved_rows(today: Size, columns: Size) -> Bool {
+  ui.has_changed("day and width", "{today} {columns}")
 }
 
 // A list counts its place from its first item. So this remembers the top row of one that's scrolled
@@ -64,7 +79,8 @@ fn keep_place(list: Str, rows: [Row], has_moved: Bool) {
   )
 }
 
-// The rows that `line` would draw.
+// Lays an entry out. A long one goes on under its words, so that an hour at its end isn't taken for
+// a new entry's.
 fn rows_of(app: App, entry: Entry, columns: Size) -> List<Row> {
   margin = stamp(entry)
   var rows = List<Row>()
@@ -80,13 +96,7 @@ fn rows_of(app: App, entry: Entry, columns: Size) -> List<Row> {
   rows
 }
 
-// A long entry goes on under its words, so that an hour at its end isn't taken for a new entry's.
-fn line(app: App, entry: Entry) {
-  ui.row(() => {
-    ui.label(stamp(entry), style: palette.faint, width: :fixed(stamp(entry).size))
-    ui.styled_text(words(app, entry), width: :fill)
-  })
-}
+fn Row.draw(self) { ui.styled_text(@runs, wraps: false) }
 
 fn stamp(entry: Entry) -> Text { "{day_of(entry.at)} {time_text(entry.at)} " }
 

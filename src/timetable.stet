@@ -123,11 +123,14 @@ pub fn Timetable.latest(self, garden: Garden, hour: Hour, days_earlier: Size = 0
 
 pub fn Timetable.days_watched(self) -> Size { @past.size }
 
+// The oldest day that's kept, which is today if none has finished.
+pub fn Timetable.first_day(self) -> Int { day_of(@now) - @past.size }
+
 // Whether that minute's day is today, or one of the finished days that are kept.
 pub fn Timetable.covers(self, at: Minute) -> Bool {
   claim result == (@now / 1440 - at / 1440 <= 7)
 
-  day_of(at) >= day_of(@now) - @past.size
+  day_of(at) >= @first_day()
 }
 
 // On how many of the finished days the cat was in the garden in that hour.
