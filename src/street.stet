@@ -195,7 +195,7 @@ fn Street.move_cats(edit self) {
       @activities[waiting].at_flap_since == (old @activities)[waiting].at_flap_since
     }
 
-    @walk(cat)
+    @head_for_goal(cat)
   }
 }
 
@@ -318,34 +318,57 @@ fn Street.next_place(self, cat: Cat) -> Place {
   }
 }
 
-// This is the only function that moves a cat.
-fn Street.walk(edit self, cat: Cat) {
+// A cat that's free goes on to its next place, unless it has to wait at its flap.
+fn Street.head_for_goal(edit self, cat: Cat) {
   claim adds_only(old self, self, :moving)
   claim cat == your_cat or @diary == old @diary
   claim every other: Cat { other == cat or @place(other) == (old self).place(other) }
+  claim every other: Cat {
+    other == cat or at_flap_since(self, other) == at_flap_since(old self, other)
+  }
+
   claim every whose: Cat { last_scare(self, whose) == last_scare(old self, whose) }
 
-  from = @place(cat)
+  @note_outing(cat)
+  if @now < @activities[Int(cat)].busy_until { return }
   to = @next_place(cat)
-  is_locked = @is_locked(cat, hour_of(@now))
+  uses_flap = @is_through_flap(cat, to)
+  if uses_flap and @activities[Int(cat)].at_flap_since is none {
+    @come_to_flap(cat)
+  } else if not (uses_flap and @is_locked(cat, hour_of(@now))) {
+    @walk(cat, to)
+  }
+}
+
+// Keeps the outing that the cat is due out on, which its later demands will be about.
+fn Street.note_outing(edit self, cat: Cat) {
   if @goal(cat) is not none and @outing(cat) is some(outing) {
     @activities[Int(cat)].last_outing = (outing, @round(cat).start(outing))
   }
+}
+
+fn Street.is_through_flap(self, cat: Cat, to: Place) -> Bool {
+  (@place(cat) is :indoors) != (to is :indoors)
+}
+
+// Begins a cat's wait at its flap. If it's your cat, that's a demand.
+fn Street.come_to_flap(edit self, cat: Cat) {
+  proved require @is_through_flap(cat, @next_place(cat)) and at_flap_since(self, cat) is none
 
   edit activity = @activities[Int(cat)]
-  if @now < activity.busy_until { return }
+  activity.at_flap_since = @now
+  activity.busy_until = @now + minutes_at_flap
+  if cat == your_cat { @write(:asked(@demand(cat))) }
+}
 
-  uses_flap = (from is :indoors) != (to is :indoors)
-  if uses_flap and activity.at_flap_since is none {
-    activity.at_flap_since = @now
-    activity.busy_until = @now + minutes_at_flap
-    if cat == your_cat { @write(:asked(@demand(cat))) }
-    return
-  }
+// This is the only function that moves a cat. It ends any wait at the flap, even if the cat stays.
+fn Street.walk(edit self, cat: Cat, to: Place) {
+  proved require to == @next_place(cat)
+  proved require not (@is_through_flap(cat, to) and @is_locked(cat, hour_of(@now)))
 
-  if uses_flap and is_locked { return }
+  edit activity = @activities[Int(cat)]
   activity.at_flap_since = none
-  if to == from { return }
+  if to == @places[Int(cat)] { return }
   activity.arrived_at = @now
   activity.busy_until = @now + minutes_per_garden
   @places[Int(cat)] = to
