@@ -2,7 +2,7 @@
 // methods. None of this is built into the game.
 part of street
 
-spec fn is_shut(street: Street, cat: Cat, hour: Hour) -> Bool {
+spec fn is_flap_locked(street: Street, cat: Cat, hour: Hour) -> Bool {
   street.houses[Int(cat)].locked_hours[hour]
 }
 
@@ -16,7 +16,7 @@ spec fn flaps_stay_as_set(before: Street, after: Street) -> Bool {
 spec fn passes_no_locked_flap(before: Street, after: Street) -> Bool {
   every cat: Cat {
     if (before.place(cat) is :indoors) != (after.place(cat) is :indoors) {
-      not is_shut(before, cat, hour_of(after.now))
+      not is_flap_locked(before, cat, hour_of(after.now))
     }
   }
 }
@@ -182,9 +182,11 @@ spec fn phase_of(event: Event) -> Phase {
   match event {
     :shifted(_, _) => :midnight
     :asked(_) => :moving
-    :standoff(_, _, _) | :turned_back(_, _, _) | :missed_outing(_, _) | :went_hungry(_, _) =>
-      :reacting
-    :shut_out(_) => :reacting
+    :standoff(_, _, _)
+      | :turned_back(_, _, _)
+      | :missed_outing(_, _)
+      | :went_hungry(_, _)
+      | :shut_out(_) => :reacting
   }
 }
 

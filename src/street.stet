@@ -77,7 +77,9 @@ pub type Street {
   claim every method { waits_are_timed(old self, self) }
 
   // These four count time at a haunt, and each claims `outing_is_judged` instead.
-  claim every method except [tick, react, take_turn, enjoy] { credits_nobody(old self, self) }
+  claim every method except [tick, react, take_turn, judge_outing] {
+    credits_nobody(old self, self)
+  }
 
 pub fn Street.new() -> Street {
   claim has_served_nothing(result) and result.houses.all(house => house.bowl is none)
@@ -100,7 +102,8 @@ pub fn Street.is_locked(self, cat: Cat, hour: Hour) -> Bool { @houses[Int(cat)].
 pub fn Street.toggle_flap(edit self, cat: Cat, hour: Hour) {
   claim every whose: Cat {
     every at: Hour {
-      (is_shut(self, whose, at) != is_shut(old self, whose, at)) == (whose == cat and at == hour)
+      (is_flap_locked(self, whose, at) != is_flap_locked(old self, whose, at))
+        == (whose == cat and at == hour)
     }
   }
 
@@ -253,7 +256,7 @@ fn Street.take_turn(edit self, cat: Cat) {
 
   @feed(cat)
   @report_long_wait(cat)
-  @enjoy(cat)
+  @judge_outing(cat)
 }
 
 // It's the caller that has to prove that the entry is true.
@@ -296,10 +299,10 @@ fn Street.goal(self, cat: Cat) -> Garden? {
   haunt = cat.haunt(outing)
   journey = (cat.home.distance_to(haunt) + 1) * minutes_per_garden + minutes_at_flap
   sets_out = @round(cat).start(outing) * minutes_per_hour + cat.dawdle
-  turns_back = @round(cat).end(outing) * minutes_per_hour - journey
+  leaves_for_home = @round(cat).end(outing) * minutes_per_hour - journey
 
-  // It doesn't leave the house if it would have to turn back before it got there.
-  last_chance = if @place(cat) is :indoors { turns_back - journey } else { turns_back }
+  // It doesn't leave the house if it would have to leave for home before it got there.
+  last_chance = if @place(cat) is :indoors { leaves_for_home - journey } else { leaves_for_home }
   if sets_out <= clock.minute_of_day(@now) < last_chance { haunt } else { none }
 }
 
@@ -388,7 +391,7 @@ fn Street.demand(self, cat: Cat) -> Demand {
 }
 
 // Counts a cat's time at its haunt, and in the outing's last minute says if it had too little.
-fn Street.enjoy(edit self, cat: Cat) {
+fn Street.judge_outing(edit self, cat: Cat) {
   claim is_reaction(old self, self)
   claim outing_is_judged(old self, self, cat)
   claim every other: Cat {
