@@ -41,9 +41,9 @@ pub fn Round.outing_at(self, hour: Hour) -> Outing? {
 }
 
 test "an outing begins an hour after its meal, plus its delay, and lasts two hours" {
-  round = Round { mealtimes: [7, 17], delays: [1, 0, 2] }
+  round = Round { mealtimes: [7, 17], delays: [2, 0, 1] }
   hours_out = List.filled_by(24, hour => hour).filter(hour => round.outing_at(hour) is not none)
-  expect hours_out == [1, 2, 8, 9, 20, 21]
+  expect hours_out == [2, 3, 8, 9, 19, 20]
   expect round.outing_at(9) == :morning
 }
 

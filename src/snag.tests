@@ -37,7 +37,7 @@ fn model_route(street: Street, cat: Cat, hour: Int) -> List<Garden> {
   route
 }
 
-// The list as the ticket words it, by going through the day an hour at a time.
+// A second opinion on the list, which it finds by going through the day an hour at a time.
 fn model_lines(street: Street) -> List<Text> {
   var lines = List<Text>()
   for hour in 0..24 {

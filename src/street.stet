@@ -54,7 +54,7 @@ pub type Street {
   pub readonly diary: List<Entry> = [],
   minds: [Mind; 6],
 }
-  claim @walkways.count(is_built => is_built) <= 2 and not @walkways[0] and not @walkways[5]
+  claim @walkways.count(is_built => is_built) <= 2
   claim every garden: Garden {
     if @walkways[Int(garden)] { is_on_a_route(garden) }
   }

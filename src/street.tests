@@ -387,11 +387,13 @@ fn check_peace_after_odd_nights(seed: u64) {
   expect street.troubles(20).last_items(3) == [0, 0, 0]
 }
 
-test "the same street brings peace, whatever the flaps have taught the cats at night" (seed: u64) {
+test "the winning street brings peace, whatever the flaps have taught the cats at night" (
+  seed: u64,
+) {
   check_peace_after_odd_nights(seed)
 }
 
-test "it does after nights that would drive a cat to prowl at 01:00" {
+test "the winning street brings peace after nights that would drive a cat to prowl at 01:00" {
   check_peace_after_odd_nights(15237804201359441376)
 }
 
