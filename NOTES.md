@@ -32,7 +32,7 @@ The game:
 
 The cats:
 - A cat has three outings of two hours, each to a garden that never changes. One is the night prowl. The others begin an hour after each meal, and the cat can put each off by one or two hours.
-- One lost standoff, or about two days of frights from a scent, makes a cat look for a calmer hour. One fright is enough in an hour that it has had to fight for, or has lately smelled others in on two days. A fright counts against the hour in which the mark was left.
+- One lost standoff, or about two days of frights from a scent, makes a cat look for a calmer hour. One fright is enough in an hour that it has had to fight for, or has lately smelled others in on two days. A fright counts against the hour in which the mark was left, so a mark that's older than the outing never moves it.
 - A cat picks the start whose worst memory is mildest. Of equals, it prefers one bad hour to two, and then the smallest change. It remembers 14 days, and the last four more sharply, so one that's beaten at every hour tries an old one again after a few days.
 - The cats have a pecking order, and each is bolder in its own garden. A cat turns back from a bolder cat's mark if it's fresher than 10 to 45 minutes, depending on the cat, and that isn't a trouble. One that backs off runs for home, stops for nobody, and may try again after half an hour.
 - A cat's time at the garden that it set out for doesn't count while it's scared or should be on its way home, but a standoff that it wins does.
@@ -45,7 +45,7 @@ Meals:
 - A cat that learns a new mealtime drops any delay of the outing after it.
 
 The screens:
-- A demand is explained by the last seven finished days, and older demands lose their explanations. A day bears out Clem's turn at a garden if, in that outing's two hours, the timetable has her or her own `!` there. It bears out a scare if it has the other cat in that garden at that hour. One such day gives a guess, and two give the reason.
+- A demand is explained by the last seven finished days, and older demands lose their explanations. A day bears out Clem's turn at a garden if, in that outing's two hours, the timetable has her or her own `!` there. It bears out a scare if it has the other cat in that garden at that hour. With no such day the diary says "Who knows why?". One gives a guess, and two give the reason.
 - A slot with more than three signs shows its first two cats and `+`. If any sign is a `!`, it shows the first cat, `+`, and one `!` in the colour of the first cat that missed. With the cursor on a slot that has a `!`, the line under the timetable names every cat that missed a turn there.
 - Every diary entry and every snag can be read whole at 80 by 24, on any day. An entry that's too long for a row goes on under its own words, and the street page leaves out an older entry rather than show a part of it.
 - The diary and Clem's demands keep their top row while they're scrolled up, and follow the newest entry while they're at their end. Once the top demand is too old to be listed, the oldest one is at the top.
