@@ -84,7 +84,7 @@ fn keep_place(list: Str, rows: [Row], has_moved: Bool) {
 fn rows_of(app: App, entry: Entry, columns: Size) -> List<Row> {
   margin = stamp(entry)
   var rows = List<Row>()
-  for row, runs in tui.wrap(words(app, entry), columns - margin.size) {
+  for row, runs in wrap(words(app, entry), columns - margin.size) {
     lead = Run {
       text: if row == 0 { margin } else { " ".repeat(margin.size) },
       style: palette.faint,
@@ -94,6 +94,11 @@ fn rows_of(app: App, entry: Entry, columns: Size) -> List<Row> {
   }
 
   rows
+}
+
+// Most entries fit in a row, and looking for places to break them is slow.
+fn wrap(take runs: List<Run>, columns: Size) -> List<List<Run>> {
+  if runs.sum(run => run.text.size) <= columns { [runs] } else { tui.wrap(runs, columns) }
 }
 
 fn Row.draw(self) { ui.styled_text(@runs, wraps: false) }
